@@ -1,0 +1,67 @@
+// The curve as a recursion on its levels, which the proofs follow by induction.
+part of hilbert
+
+// A square at some level, counted in squares of its own size.
+spec data Square { x: Int, y: Int, turn: Turn }
+
+// The part of the curve that's inside such a square, counted in the same way.
+spec data Stretch { position: Int, turn: Turn }
+
+spec fn quarter_of(square: Square, quarter: Quarter) -> Square {
+  corner = corner_of(quarter, square.turn)
+  Square {
+    x: 2 * square.x + corner / 2,
+    y: 2 * square.y + corner % 2,
+    turn: turn_inside(quarter, square.turn),
+  }
+}
+
+spec fn square_at(levels: Order, position: Int) -> Square {
+  require position >= 0
+  claim 0 <= result.x < 1 << levels and 0 <= result.y < 1 << levels
+
+  if levels == 0 { return Square { x: 0, y: 0, turn: 0 } }
+  quarter_of(square_at(levels - 1, position / 4), position % 4)
+}
+
+spec fn stretch_at(levels: Order, x: Int, y: Int) -> Stretch {
+  require x >= 0, y >= 0
+  claim 0 <= result.position < 1 << (2 * levels)
+
+  if levels == 0 { return Stretch { position: 0, turn: 0 } }
+  outer = stretch_at(levels - 1, x / 2, y / 2)
+  quarter = quarter_at(2 * (x % 2) + y % 2, outer.turn)
+  Stretch { position: 4 * outer.position + quarter, turn: turn_inside(quarter, outer.turn) }
+}
+
+proof fn stretch_undoes_square(levels: Order, position: Int) {
+  require 0 <= position < 1 << (2 * levels)
+
+  spec square = square_at(levels, position)
+  claim stretch_at(levels, square.x, square.y) == Stretch { position, turn: square.turn }
+
+  if levels > 0 { stretch_undoes_square(levels - 1, position / 4) }
+}
+
+proof fn square_undoes_stretch(levels: Order, x: Int, y: Int) {
+  require 0 <= x < 1 << levels, 0 <= y < 1 << levels
+
+  spec stretch = stretch_at(levels, x, y)
+  claim square_at(levels, stretch.position) == Square { x, y, turn: stretch.turn }
+
+  if levels > 0 { square_undoes_stretch(levels - 1, x / 2, y / 2) }
+}
+
+spec fn touch(a: Square, b: Square) -> Bool { (a.x - b.x).abs() + (a.y - b.y).abs() == 1 }
+
+// The squares touch, and the curve leaves the first just where it enters the second.
+spec fn joins(a: Square, b: Square) -> Bool {
+  touch(a, b) and touch(quarter_of(a, 3), quarter_of(b, 0))
+}
+
+proof fn next_square_joins(levels: Order, position: Int) {
+  require 0 <= position < (1 << (2 * levels)) - 1
+  claim joins(square_at(levels, position), square_at(levels, position + 1))
+
+  if position % 4 == 3 { next_square_joins(levels - 1, position / 4) }
+}
