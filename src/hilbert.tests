@@ -15,10 +15,11 @@ test "the curve is Hilbert's, and not just any path through the pixels" {
   for position, pixel in textbook_curve(order) {
     expect plain_pixel_at(order, position) == pixel
     expect plain_position_of(order, pixel) == position
+    expect pixel_at(order, position) == pixel and position_of(order, pixel) == position
   }
 }
 
 test "the curve runs from the top left to the top right" (order: Order) {
-  expect plain_pixel_at(order, 0) == Pixel { x: 0, y: 0 }
-  expect plain_pixel_at(order, length(order) - 1) == Pixel { x: side(order) - 1, y: 0 }
+  expect pixel_at(order, 0) == Pixel { x: 0, y: 0 }
+  expect pixel_at(order, length(order) - 1) == Pixel { x: side(order) - 1, y: 0 }
 }

@@ -65,3 +65,29 @@ proof fn next_square_joins(levels: Order, position: Int) {
 
   if position % 4 == 3 { next_square_joins(levels - 1, position / 4) }
 }
+
+proof fn place_row_is_two_levels(turn: Turn, position: Int, level: Order) {
+  require 0 <= position, level < max_order
+
+  spec outer = (position >> (2 * (level + 1))) & 3
+  spec inner = (position >> (2 * level)) & 3
+  spec place = (position >> (2 * level)) & 15
+  claim by_place[16 * turn + place] == two_levels(turn, outer, inner)
+
+  prove place == 4 * outer + inner by bits
+  prove every i in 0..64 { by_place[i] == two_levels(i / 16, i / 4 % 4, i % 4) }
+}
+
+proof fn pixel_row_is_two_levels(turn: Turn, pixel: Pixel, level: Order) {
+  require level < max_order
+
+  spec x = (pixel.x >> level) & 3
+  spec y = (pixel.y >> level) & 3
+  spec outer = quarter_at(corner_holding(pixel, level + 1), turn)
+  spec inner = quarter_at(corner_holding(pixel, level), turn_inside(outer, turn))
+  claim by_pixel[16 * turn + 4 * x + y] == two_levels(turn, outer, inner)
+
+  prove corner_holding(pixel, level + 1) == 2 * (x >> 1) + (y >> 1) by bits
+  prove corner_holding(pixel, level) == 2 * (x & 1) + (y & 1) by bits
+  prove every i in 0..64 { by_pixel[i] == two_levels_at(i / 16, i / 4 % 4, i % 4) }
+}
