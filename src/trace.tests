@@ -1,0 +1,28 @@
+expect parse("alloc 0x7f00A0 48") == :alloc(0x7f00a0, 48)
+expect parse(" \talloc  17\t0x10 ") == :alloc(17, 16)
+expect parse("free 0xffffffffffffffff") == :free(u64.max_value())
+expect parse("checkpoint") == :checkpoint("")
+expect parse("  checkpoint  after request #5 ") == :checkpoint("after request #5")
+expect parse(each("", " \t", "# alloc 1 2", "  #note")) is none
+
+expect parse(each("malloc 1 2", "checkpoints", "FREE 1")) fails :unknown_event
+expect parse(each("alloc", "alloc 1", "alloc 1 2 3")) fails :bad_alloc
+expect parse(each("free", "free 1 2")) fails :bad_free
+expect parse(each("free 0x", "free -1", "free +1", "free ff", "alloc 1 2k")) fails :bad_number
+expect parse(each("free 18446744073709551616", "free 0x10000000000000000")) fails :bad_number
+expect parse(concat(["checkpoint ", [0xff]])) fails :bad_label
+
+test "any numbers read back, in either base" (address: u64, size: u64) {
+  expect parse("alloc {address} {size}") == :alloc(address, size)
+  expect parse("alloc 0x{address.hex(1)} 0x{size.hex(1)}") == :alloc(address, size)
+}
+
+test "a line with any byte in it is read or refused, and only a comment is skipped" {
+  var line = copy each(" alloc 0x1f 20", "free 31", " checkpoint a b").bytes
+  at = each(0..line.size)
+  for byte in 0..256 {
+    line[at] = u8(byte)
+    is_skipped = (parse(line) is none) catch _ { false }
+    expect is_skipped == line.trim().starts_with("#")
+  }
+}
