@@ -1,0 +1,83 @@
+// The live blocks of the simulated heap, which starts at address 0.
+import sorted
+
+// The address space. It's far more than any machine has, and leaves room for sums in an Int.
+pub const capacity = 1 << 60
+
+pub type Offset = Int where 0 <= it <= capacity
+
+// `size` is what the block takes up, and `asked` is what the trace asked for. `born` is the
+// block's number among all allocations, from 1.
+pub data Block { start: Offset, size: Offset, asked: Offset, born: Size }
+  where size > 0 and asked <= size and start + size <= capacity
+
+pub fn Block.end(self) -> Offset { @start + @size }
+
+pub spec fn are_apart(a: Block, b: Block) -> Bool { a.end() <= b.start or b.end() <= a.start }
+
+// The blocks are in order of address, and no two share a byte.
+pub spec fn are_in_order(blocks: [Block]) -> Bool {
+  every j in 0..blocks.size {
+    every i in 0..j { blocks[i].end() <= blocks[j].start }
+  }
+}
+
+pub type SimulatedHeap { by_start: sorted.SortedMap<Int, Block> }
+  claim @by_start.is_valid()
+  claim every entry in @by_start.entries() { entry.key == entry.value.start }
+  // Live blocks never overlap.
+  claim every a in @by_start.entries() {
+    every b in @by_start.entries() { a.key == b.key or are_apart(a.value, b.value) }
+  }
+
+pub fn SimulatedHeap.new() -> SimulatedHeap { SimulatedHeap { by_start: sorted.SortedMap.new() } }
+
+// The live block that starts at this address, if there is one.
+pub spec fn SimulatedHeap.at(self, start: Int) -> Block? { @by_start.value_of(start) }
+
+// Placement is only tested, so each block that it proposes is checked here.
+pub fn SimulatedHeap.add(edit self, block: Block) {
+  claim (old self).at(block.start) is none and @at(block.start) == block
+  claim every other: Int { other == block.start or @at(other) == (old self).at(other) }
+
+  if not @is_free(block) { panic("a block was placed on a live one") }
+  _ = @by_start.put(block.start, block)
+}
+
+fn SimulatedHeap.is_free(self, block: Block) -> Bool {
+  claim result == every entry in @by_start.entries() { are_apart(entry.value, block) }
+
+  var below = @by_start.iter().less_than(block.end()).descending()
+  nearest = below.next() else return true
+  nearest.value.end() <= block.start
+}
+
+pub fn SimulatedHeap.remove(edit self, start: Offset) -> Block {
+  claim (old self).at(start) == result and @at(start) is none
+  claim every other: Int { other == start or @at(other) == (old self).at(other) }
+
+  @by_start.remove(start) else panic("only a live block is removed")
+}
+
+// The live blocks at one moment, when `now` allocations have been made.
+pub type Snapshot { pub readonly blocks: List<Block>, pub readonly now: Size }
+  claim are_in_order(@blocks)
+
+pub fn SimulatedHeap.snapshot(self, now: Size) -> Snapshot {
+  claim result.now == now
+  claim every block in result.blocks { @at(block.start) == block }
+  claim every start: Int {
+    if @at(start) is some(block) { result.blocks.has(block) }
+  }
+
+  Snapshot { blocks: @by_start.values(), now }
+}
+
+// The end of the highest live block.
+pub fn Snapshot.top(self) -> Offset {
+  // Each block lies inside the heap, and the heap is no higher than it has to be.
+  claim every block in @blocks { 0 <= block.start < block.end() <= result }
+  claim result == 0 or any block in @blocks { block.end() == result }
+
+  if @blocks.last() is some(highest) { highest.end() } else { 0 }
+}
