@@ -1,0 +1,36 @@
+test "a request gets the smallest class that holds it" {
+  classes = [
+    16, 32, 48, 64, 80, 96, 112, 128, 160, 192, 224, 256, 320, 384, 448, 512, 640, 768, 896, 1024,
+    1280, 1536, 1792, 2048, 2560, 3072, 3584, 4096, 8192, 12_288,
+  ]
+  for asked in 0..=12_288 {
+    expect class_size(asked) == classes.first_where(size => size >= asked)
+  }
+}
+
+test "each class has its own slabs, and reuses its lowest free slot" {
+  var classes = SizeClasses.new()
+  for slot in [0, 16, 32, 48] { expect classes.reserve(16) == slot }
+  expect classes.reserve(32) == 16_384
+
+  for slot in [32, 0] { classes.release(slot, 16) }
+  expect classes.reserve(32) == 16_416
+  for slot in [0, 32, 64] { expect classes.reserve(16) == slot }
+}
+
+test "a slab's leftover tail isn't used, and a full slab has room again after a free" {
+  var classes = SizeClasses.new()
+  for slot in [0, 3584, 7168, 10_752, 16_384] { expect classes.reserve(3584) == slot }
+  classes.release(7168, 3584)
+  expect classes.reserve(3584) == 7168
+}
+
+test "one live slot pins a slab, and an empty slab's pages can be used for anything" {
+  var classes = SizeClasses.new()
+  expect classes.reserve(16) == 0
+  expect classes.reserve(8192) == 16_384
+
+  classes.release(0, 16)
+  expect classes.reserve(8192) == 0
+  expect classes.reserve(16) == 24_576
+}
