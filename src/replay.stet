@@ -1,0 +1,89 @@
+// Applies a trace's allocations and frees to the simulated heap.
+import ./heap { Offset, SimulatedHeap, Snapshot }
+import ./placement { Allocator, Placement }
+import ./trace { Address }
+
+// Why a line of the trace changed nothing.
+pub type Refusal =
+  | never_allocated(Address)
+  | already_freed(Address, line: Int)
+  | still_live(Address)
+  | no_room(size: u64)
+
+pub fn Refusal.message(self) -> Text {
+  match self {
+    :never_allocated(address) => "free of 0x{address.hex(1)}, which isn't live"
+    :already_freed(address, line) => "double free of 0x{address.hex(1)}, which line {line} freed"
+    :still_live(address) => "alloc at 0x{address.hex(1)}, which is still live"
+    :no_room(size) => "no room for {size} bytes in the address space"
+  }
+}
+
+pub type Replay {
+  heap: SimulatedHeap,
+  allocator: Allocator,
+  starts: Map<Address, Offset> = Map(),  // where each live address's block is
+  freed_on: Map<Address, Int> = Map(),   // the last line that freed each address
+  allocations: Size = 0,
+}
+  // Each live address has a block of its own.
+  claim every _, start in @starts { @heap.at(start) is not none }
+  claim every a, start_a in @starts {
+    every b, start_b in @starts { a == b or start_a != start_b }
+  }
+
+pub fn Replay.new(placement: Placement) -> Replay {
+  claim every address: Address { not result.is_live(address) }
+
+  Replay { heap: SimulatedHeap.new(), allocator: Allocator.new(placement) }
+}
+
+pub spec fn Replay.is_live(self, address: Address) -> Bool { @starts.has(address) }
+
+// The block that the trace knows by this address.
+pub spec fn Replay.block_of(self, address: Address) -> heap.Block? {
+  @heap.at(try @starts.get(address))
+}
+
+pub fn Replay.alloc(edit self, address: Address, size: u64) {
+  claim if (old self).is_live(address) { fails and identical(self, old self) }
+  claim if succeeds { @block_of(address) is some(block) and block.asked == size }
+  claim every other: Address {
+    other == address or @block_of(other) == (old self).block_of(other)
+  }
+
+  if @starts.has(address) { fail Refusal.still_live(address) }
+  block = @allocator.place(size, @allocations + 1) else fail Refusal.no_room(size)
+  @heap.add(block)
+  @starts[address] = block.start
+  @allocations += 1
+}
+
+pub fn Replay.free(edit self, address: Address, line: Int) {
+  // A free is refused just when its address isn't live, as after an earlier free of it.
+  claim fails == not (old self).is_live(address)
+  claim not @is_live(address)
+  claim if fails { identical(self, old self) }
+
+  // It takes out its own block, and nobody else's.
+  claim if (old self).block_of(address) is some(block) { @heap.at(block.start) is none }
+  claim every other: Address {
+    other == address or @block_of(other) == (old self).block_of(other)
+  }
+
+  start = @starts.swap_remove(address) else {
+    earlier = @freed_on.get(address) else fail Refusal.never_allocated(address)
+    fail Refusal.already_freed(address, earlier)
+  }
+
+  @allocator.release(@heap.remove(start))
+  @freed_on[address] = line
+}
+
+pub fn Replay.snapshot(self) -> Snapshot {
+  claim every address: Address {
+    if @block_of(address) is some(block) { result.blocks.has(block) }
+  }
+
+  @heap.snapshot(@allocations)
+}
