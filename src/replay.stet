@@ -1,7 +1,7 @@
 // Applies a trace's allocations and frees to the simulated heap.
 import ./heap { Offset, SimulatedHeap, Snapshot }
 import ./placement { Allocator, Placement }
-import ./trace { Address }
+import ./trace { Address, Trace }
 
 // Why a line of the trace changed nothing.
 pub type Refusal =
@@ -86,4 +86,27 @@ pub fn Replay.snapshot(self) -> Snapshot {
   }
 
   @heap.snapshot(@allocations)
+}
+
+// Checkpoints are numbered from 1.
+pub data Checkpoint { number: Int, label: Text, snapshot: Snapshot }
+
+// Replays a whole trace. `on_refusal` is given the number of the line that was refused.
+pub fn run<E>(
+  trace: Trace,
+  placement: Placement,
+  on_refusal: fn(Int, Refusal),
+  on_checkpoint: fn(Checkpoint) fails E,
+) {
+  var replay = Replay.new(placement), number = 0
+  for step in trace.steps {
+    match step.event {
+      :alloc(address, size) => replay.alloc(address, size) catch e { on_refusal(step.line, e) }
+      :free(address) => replay.free(address, step.line) catch e { on_refusal(step.line, e) }
+      :checkpoint(label) => {
+        number += 1
+        on_checkpoint(Checkpoint { number, label, snapshot: replay.snapshot() })
+      }
+    }
+  }
 }

@@ -54,3 +54,28 @@ fn parse_hex(digits: [u8]) -> u64? {
 
   number
 }
+
+pub data Step { line: Int, event: Event }
+
+pub data BadLine { line: Int, problem: Malformed }
+
+pub type Trace {
+  pub readonly steps: List<Step> = [],
+  lines: Size = 0,
+  has_checkpoint: Bool = false,
+}
+
+pub fn Trace.new() -> Trace { Trace {} }
+
+pub fn Trace.add_line(edit self, text: [u8]) {
+  @lines += 1
+  parsed = parse(text) catch problem { fail BadLine { line: @lines, problem } }
+  event = parsed else return
+  if event is :checkpoint(_) { @has_checkpoint = true }
+  @steps.push(Step { line: @lines, event })
+}
+
+// A trace that marks no checkpoint gets one at its end, so that there's something to show.
+pub fn Trace.finish(edit self) {
+  if not @has_checkpoint { @add_line("checkpoint end of trace") }
+}
