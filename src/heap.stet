@@ -81,3 +81,6 @@ pub fn Snapshot.top(self) -> Offset {
 
   if @blocks.last() is some(highest) { highest.end() } else { 0 }
 }
+
+// A block's age is the number of allocations that have been made since its own.
+pub fn Snapshot.age(self, born: Size) -> Size { @now - born }

@@ -1,0 +1,66 @@
+// Chooses one scale for all of a run's pictures, so that they can be compared.
+import ./coverage { BytesPerPixel }
+import ./heap { Offset, Snapshot }
+import ./hilbert { Order, max_order }
+import ./placement { alignment }
+
+// Unless it's asked to, a picture grows no larger than 512 by 512.
+const max_default_order = 9
+
+// The highest top and the greatest age at any checkpoint.
+pub data Extent { top: Offset = 0, max_age: Size = 0 }
+
+pub fn Extent.include(edit self, snapshot: Snapshot) {
+  claim @top == max(old @top, snapshot.top())
+
+  @top = max(@top, snapshot.top())
+  for block in snapshot.blocks { @max_age = max(@max_age, snapshot.age(block.born)) }
+}
+
+pub data Scale { order: Order, bytes_per_pixel: BytesPerPixel, max_age: Size }
+
+// The picture can't hold a heap with this top, at the bytes per pixel that were asked for.
+pub data DoesNotFit { top: Offset, order: Order }
+
+// Fills in whichever of the order and the bytes per pixel wasn't asked for.
+pub fn choose(extent: Extent, order: Order?, bytes_per_pixel: BytesPerPixel?) -> Scale {
+  // No byte of the heap is cropped, and what was asked for is kept.
+  claim if succeeds {
+    extent.top <= hilbert.length(result.order) * result.bytes_per_pixel
+  }
+
+  claim if succeeds and order is some(asked) { result.order == asked }
+  claim if succeeds and bytes_per_pixel is some(asked) { result.bytes_per_pixel == asked }
+  claim fails
+    == (bytes_per_pixel is some(asked)
+      and extent.top > hilbert.length(order else max_order) * asked)
+
+  if bytes_per_pixel is some(asked) {
+    chosen = order else smallest_order(extent.top, asked, max_order)
+    if not holds(extent.top, chosen, asked) { fail DoesNotFit { top: extent.top, order: chosen } }
+    return Scale { order: chosen, bytes_per_pixel: asked, max_age: extent.max_age }
+  }
+
+  // A power of two keeps pages and slabs in squares, or in pairs of squares.
+  chosen = order else smallest_order(extent.top, alignment, max_default_order)
+  var power = 0
+  while not holds(extent.top, chosen, 1 << power) { power += 1 }
+  Scale { order: chosen, bytes_per_pixel: 1 << power, max_age: extent.max_age }
+}
+
+fn holds(top: Offset, order: Order, bytes_per_pixel: BytesPerPixel) -> Bool {
+  claim result == (top <= hilbert.length(order) * bytes_per_pixel)
+
+  top.ceil_div(bytes_per_pixel) <= hilbert.length(order)
+}
+
+// Returns `largest` if no order up to that holds the heap.
+fn smallest_order(top: Offset, bytes_per_pixel: BytesPerPixel, largest: Order) -> Order {
+  claim result <= largest and (result == largest or holds(top, result, bytes_per_pixel))
+
+  for order in 0..largest {
+    if holds(top, order, bytes_per_pixel) { return order }
+  }
+
+  largest
+}
