@@ -1,0 +1,48 @@
+// The colors of a picture.
+import shading { Rgb, srgb }
+
+pub const max_age_step = 63
+pub const full = 3
+
+// From the newest blocks to the oldest that a run has.
+pub type AgeStep = Int where 0 <= it <= max_age_step
+
+// How much of a pixel is live, in whole thirds.
+pub type Fill = Int where 0 <= it <= full
+
+pub type Shade = above_top | gap | live(AgeStep, Fill)
+
+// Going by the square root tells young blocks apart, and doesn't lump the old ones together as a
+// logarithm would.
+pub fn age_step(age: Size, max_age: Size) -> AgeStep {
+  require age <= max_age
+
+  if age == 0 { 0 } else { (age * max_age_step * max_age_step / max_age).isqrt() }
+}
+
+// From cold to hot, since it's the old blocks that pin a heap.
+const ramp = [srgb(0x3f7dff), srgb(0x22d3d8), srgb(0x8be04e), srgb(0xffd23f), srgb(0xff4f5e)]
+
+// A pixel that's mostly free is dimmer, but is never as dark as a gap.
+const light_by_fill: [F32; 4] = [0.25, 0.42, 0.65, 1]
+
+fn Shade.color(self) -> Rgb {
+  match self {
+    :above_top => srgb(0x050609)
+    :gap => srgb(0x1b1e2b)
+    :live(age, fill) => age_color(age) * light_by_fill[fill]
+  }
+}
+
+fn age_color(age: AgeStep) -> Rgb {
+  along = age * (ramp.size - 1)
+  (stop, past) = (along / max_age_step, along % max_age_step)
+  if past == 0 { return ramp[stop] }
+  ramp[stop].mix(ramp[stop + 1], F32(past) / F32(max_age_step))
+}
+
+// Red, green and blue, in sRGB.
+pub fn Shade.bytes(self) -> [u8; 3] {
+  [red, green, blue, _] = @color().opaque().to_packed().le_bytes()
+  [red, green, blue]
+}

@@ -1,0 +1,45 @@
+// Lays a checkpoint's heap along the curve.
+import ./coverage { Cell, cells_of, covers }
+import ./heap { Snapshot }
+import ./hilbert { Pixel, position_of }
+import ./palette { Shade, age_step, full }
+import ./scale { Scale }
+
+// The rows go from the top down, so a pixel's shade is `rows[y][x]`.
+pub data Picture { rows: List<List<Shade>> }
+
+spec fn is_covered(snapshot: Snapshot, scale: Scale, position: Int) -> Bool {
+  any block in snapshot.blocks { covers(block, position, scale.bytes_per_pixel) }
+}
+
+pub fn paint(snapshot: Snapshot, scale: Scale) -> Picture {
+  spec side = hilbert.side(scale.order)
+  claim result.rows.size == side and every row in result.rows { row.size == side }
+
+  // A pixel is lit just if a live block has a byte at its position.
+  claim every y in 0..side {
+    every x in 0..side {
+      (result.rows[y][x] is :live(_, _))
+        == is_covered(snapshot, scale, position_of(scale.order, Pixel { x, y }))
+    }
+  }
+
+  cells = cells_of(snapshot, hilbert.length(scale.order), scale.bytes_per_pixel)
+  in_heap = snapshot.top().ceil_div(scale.bytes_per_pixel)
+  rows = List.filled_by(hilbert.side(scale.order), y => {
+    List.filled_by(hilbert.side(scale.order), x => {
+      position = position_of(scale.order, Pixel { x, y })
+      if position < in_heap { shade_of(cells[position], snapshot, scale) } else { :above_top }
+    })
+  })
+
+  Picture { rows }
+}
+
+fn shade_of(cell: Cell, snapshot: Snapshot, scale: Scale) -> Shade {
+  if cell.live_bytes == 0 { return :gap }
+  :live(
+    age_step(snapshot.age(cell.oldest), scale.max_age),
+    cell.live_bytes * full / scale.bytes_per_pixel,
+  )
+}

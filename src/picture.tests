@@ -1,0 +1,27 @@
+import ./heap { Block, SimulatedHeap }
+
+// At 16 bytes to a pixel, the curve's positions are these:
+//    0  1 14 15
+//    3  2 13 12
+//    4  7  8 11
+//    5  6  9 10
+test "blocks follow the curve, and a shared pixel shows its oldest block and how full it is" {
+  var simulated = SimulatedHeap.new()
+  for (start, size, born) in [(0, 48, 1), (80, 24, 10), (104, 8, 9), (143, 2, 10), (160, 12, 6)] {
+    simulated.add(Block { start, size, asked: size, born })
+  }
+
+  picture = paint(simulated.snapshot(10), Scale { order: 2, bytes_per_pixel: 16, max_age: 9 })
+  expect picture.rows == [
+    [:live(63, 3), :live(63, 3), :above_top, :above_top],
+    [:gap, :live(63, 3), :above_top, :above_top],
+    [:gap, :gap, :live(0, 0), :above_top],
+    [:live(0, 3), :live(21, 3), :live(0, 0), :live(42, 2)],
+  ]
+}
+
+test "an empty heap is all above the top" {
+  picture =
+    paint(SimulatedHeap.new().snapshot(0), Scale { order: 0, bytes_per_pixel: 1, max_age: 0 })
+  expect picture.rows == [[:above_top]]
+}
