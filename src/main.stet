@@ -1,19 +1,39 @@
 // heapmap TRACE
 import cli
 import io
+import ./coverage { BytesPerPixel }
+import ./hilbert { Order }
+import ./picture
 import ./placement { Placement }
-import ./replay
+import ./ppm
+import ./replay { Checkpoint }
 import ./report
+import ./scale { Extent, Scale }
 import ./trace { BadLine, Trace }
 
-// Replays an allocation trace through a simulated heap, and shows how fragmented it is at each
+// Replays an allocation trace through a simulated heap, and maps it along a Hilbert curve at each
 // checkpoint. A trace's lines are `alloc ADDRESS SIZE`, `free ADDRESS` and `checkpoint [LABEL]`.
 data Options {
   trace: cli.FileOrDash,              // the trace, or - for standard input
   placement: Placement = :first_fit,  // how the heap places blocks
+  out: cli.File?,                     // the folder for the pictures, which is maps unless you say
+  side: Side?,                        // pixels across the map; chosen to fit unless you say
+  bytes_per_pixel: BytesPerPixel?,    // chosen to fit unless you say
 }
 
-Options is cli.Cli { trace as "TRACE", placement as "-p --placement" }
+Options is cli.Cli {
+  trace as "TRACE", placement as "-p --placement", out as "-o --out DIR"
+}
+
+type Side = Int where order_of(it) is not none, "must be a power of two from 1 to 4096"
+
+fn order_of(side: Int) -> Order? {
+  for order in 0..=hilbert.max_order {
+    if hilbert.side(order) == side { return order }
+  }
+
+  none
+}
 
 const exit_refused_lines: u8 = 1
 const exit_bad_input: u8 = 2
@@ -40,11 +60,44 @@ fn read_trace(path: Path?) -> Trace {
 
 fn complain(message: Str) { io.print_error("heapmap: {message}") }
 
+// Replays the trace in silence, to see how much the pictures have to hold.
+fn choose_scale(trace: Trace, options: Options) -> Scale {
+  var extent = Extent {}
+  replay.run(
+    trace,
+    options.placement,
+    (_, _) => {},
+    checkpoint => extent.include(checkpoint.snapshot),
+  )
+
+  order = if options.side is some(side) { order_of(side) } else { none }
+  scale.choose(extent, order, options.bytes_per_pixel) catch e {
+    side = hilbert.side(e.order)
+    needed = e.top.ceil_div(hilbert.length(e.order))
+    fail Failure {
+      exit_code: exit_bad_input,
+      message: "the heap reaches {e.top} bytes, so a map of {side} by {side} needs --bytes-per-pixel {needed} or more",
+    }
+  }
+}
+
+fn save_picture(checkpoint: Checkpoint, chosen: Scale, folder: Path, options: Options) {
+  path: Path = "{folder}/{options.placement.title}-{checkpoint.number.zero_pad(4)}.ppm"
+  if options.trace.path() is some(input) and io.is_same_file(input, path) {
+    fail Failure { exit_code: exit_bad_input, message: "a picture would overwrite the trace" }
+  }
+
+  io.save(path, ppm.encode(picture.paint(checkpoint.snapshot, chosen)), durable: false)
+}
+
 fn run(options: Options) -> u8 {
   trace = read_trace(options.trace.path())
+  chosen = choose_scale(trace, options)
+  folder: Path = if options.out is some(out) { out.path() } else { "maps" }
   var exit_code: u8 = 0
   {
-    io.write_stdout(report.header())
+    io.make_folders(folder)
+    io.write_stdout(report.header(options.placement, chosen))
     replay.run(
       trace,
       options.placement,
@@ -52,9 +105,12 @@ fn run(options: Options) -> u8 {
         complain("line {line}: {refusal.message()}")
         exit_code = exit_refused_lines
       },
-      checkpoint => io.write_stdout(report.row(checkpoint)),
+      checkpoint => {
+        save_picture(checkpoint, chosen, folder, options)
+        io.write_stdout(report.row(checkpoint))
+      },
     )
-  } catch e {
+  } catch io.Error(e) {
     fail Failure { exit_code: exit_output_lost, message: "{e}" }
   }
 

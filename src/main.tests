@@ -1,5 +1,5 @@
 // These tests run the real main on a simulated machine.
-import server/scenarios { CommandResult, run_command }
+import server/scenarios { CommandResult, read_file, read_file_bytes, run_command, write_file }
 
 const sample = """
   # Two holes, of 64 and 32 bytes, and then a request that fits either.
@@ -23,13 +23,26 @@ fn with_tool(scene: fn()) {
 
 // The table's rows, with single spaces between their columns.
 fn rows(result: CommandResult) -> List<Text> {
-  result.stdout.lines()[1..].map(line => line.words().list().join(" "))
+  result.stdout.lines()[2..].map(line => line.words().list().join(" "))
+}
+
+// A saved PPM's rows, with # for a live pixel, . for a gap, and a space above the top.
+fn drawing(path: Str) -> List<Text> {
+  bytes = read_file_bytes(path) else panic("{path} wasn't saved")
+  side = bytes.words().get(1)?.to_int() else panic("{path} has no width")
+  marks = bytes["P6\n{side} {side}\n255\n".size..].chunks(3).map(color => {
+    brightness = color.sum(channel => Int(channel))
+    if brightness > 200 { "#" } else if brightness > 50 { "." } else { " " }
+  })
+
+  marks.chunks(side).map(row => row.join(""))
 }
 
 test "each checkpoint gets a row of figures" with scenarios {
   with_tool(() => {
     expect run_command("in") == CommandResult {
-      stdout: header
+      stdout: "first-fit, 4 by 4 pixels of 8 bytes\n"
+        + header
         + "  1         128         122           6           6           0           0  full\n"
         + "  2         128          58          70           6           2          32\n",
     }
@@ -51,7 +64,7 @@ test "a trace with no checkpoint has one at its end" with scenarios {
 test "a refused line is reported once with its number, and changes nothing" with scenarios {
   with_tool(() => {
     clean = run_command("-", input: "alloc 1 8\nalloc 2 8\nfree 1\nalloc 3 40")
-    faulty = run_command("-", input: """
+    faulty = run_command("- -o faulty", input: """
       alloc 1 8
       alloc 2 8
 
@@ -65,6 +78,7 @@ test "a refused line is reported once with its number, and changes nothing" with
       """)
     expect faulty.exit_code == 1 and clean.exit_code == 0
     expect faulty.stdout == clean.stdout
+    expect drawing("faulty/first-fit-0001.ppm") == drawing("maps/first-fit-0001.ppm")
     expect faulty.stderr.lines() == [
       "heapmap: line 6: double free of 0x1, which line 5 freed",
       "heapmap: line 7: free of 0x99, which isn't live",
@@ -87,5 +101,46 @@ test "a trace that can't be read stops the run before any output" with scenarios
     expect run_command("x")
       == CommandResult { exit_code: 2, stderr: "heapmap: \"x\": no such file or folder\n" }
     expect run_command("in -p worst-fit").exit_code == 2
+  })
+}
+
+test "each checkpoint gets a picture, at the scale that the highest one needs" with scenarios {
+  with_tool(() => {
+    expect run_command("in -o a/b -p best-fit").exit_code == 0
+    expect drawing("a/b/best-fit-0001.ppm") == ["####", "####", "####", "####"]
+    expect drawing("a/b/best-fit-0002.ppm") == ["..##", "..##", "..##", "..##"]
+
+    _ = run_command("-", input: "alloc 1 32\ncheckpoint\nalloc 2 200\ncheckpoint\nalloc 3 9999")
+    expect drawing("maps/first-fit-0001.ppm") == ["##  ", "    ", "    ", "    "]
+    expect drawing("maps/first-fit-0002.ppm") == ["### ", "####", "####", "####"]
+    expect read_file_bytes("maps/first-fit-0003.ppm") is none
+  })
+}
+
+test "a scale can be asked for, unless it would crop the heap" with scenarios {
+  with_tool(() => {
+    expect run_command("in --side 2 --bytes-per-pixel 31") == CommandResult {
+      exit_code: 2,
+      stderr: "heapmap: the heap reaches 128 bytes, so a map of 2 by 2 needs --bytes-per-pixel 32 or more\n",
+    }
+
+    expect read_file_bytes("maps/first-fit-0001.ppm") is none
+    for option in ["--side 3", "--side 0", "--side 8192", "--bytes-per-pixel 0"] {
+      expect run_command("in {option}").exit_code == 2
+    }
+
+    expect run_command("in --side 4 --bytes-per-pixel 16").exit_code == 0
+    expect drawing("maps/first-fit-0002.ppm") == ["##  ", "..  ", "##  ", "..  "]
+  })
+}
+
+test "a picture that can't be saved stops the run, and the trace is never overwritten"
+    with scenarios {
+  with_tool(() => {
+    expect run_command("in -o in").exit_code == 3
+
+    write_file("first-fit-0001.ppm", sample)
+    expect run_command("first-fit-0001.ppm -o .").exit_code == 2
+    expect read_file("first-fit-0001.ppm") == sample
   })
 }

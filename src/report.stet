@@ -1,10 +1,19 @@
 // The table that's printed, with a row for each checkpoint. Its sizes are exact bytes.
 import printf
 import ./figures
+import ./hilbert
+import ./placement { Placement }
 import ./replay { Checkpoint }
+import ./scale { Scale }
 
-pub fn header() -> Text {
-  line("#", ["top", "live", "above live", "padding", "free runs", "largest run"], "checkpoint")
+pub fn settings(placement: Placement, scale: Scale) -> Text {
+  side = hilbert.side(scale.order)
+  "{placement.title}, {side} by {side} pixels of {scale.bytes_per_pixel.with_noun("byte", "bytes")}"
+}
+
+pub fn header(placement: Placement, scale: Scale) -> Text {
+  titles: List<Text> = ["top", "live", "above live", "padding", "free runs", "largest run"]
+  "{settings(placement, scale)}\n{line("#", titles, "checkpoint")}"
 }
 
 pub fn row(checkpoint: Checkpoint) -> Text {
