@@ -2,6 +2,7 @@
 import cli
 import io
 import ./coverage { BytesPerPixel }
+import ./figures
 import ./hilbert { Order }
 import ./picture
 import ./placement { Placement }
@@ -9,6 +10,7 @@ import ./ppm
 import ./replay { Checkpoint }
 import ./report
 import ./scale { Extent, Scale }
+import ./svg
 import ./trace { BadLine, Trace }
 
 // Replays an allocation trace through a simulated heap, and maps it along a Hilbert curve at each
@@ -17,14 +19,16 @@ data Options {
   trace: cli.FileOrDash,              // the trace, or - for standard input
   placement: Placement = :first_fit,  // how the heap places blocks
   out: cli.File?,                     // the folder for the pictures, which is maps unless you say
+  format: Format = :svg,              // svg has a legend, and ppm is the bare map
   side: Side?,                        // pixels across the map; chosen to fit unless you say
   bytes_per_pixel: BytesPerPixel?,    // chosen to fit unless you say
 }
 
 Options is cli.Cli {
-  trace as "TRACE", placement as "-p --placement", out as "-o --out DIR"
+  trace as "TRACE", placement as "-p --placement", out as "-o --out DIR", format as "-f --format"
 }
 
+type Format = svg | ppm
 type Side = Int where order_of(it) is not none, "must be a power of two from 1 to 4096"
 
 fn order_of(side: Int) -> Order? {
@@ -81,13 +85,31 @@ fn choose_scale(trace: Trace, options: Options) -> Scale {
   }
 }
 
+fn draw(checkpoint: Checkpoint, chosen: Scale, options: Options) -> List<u8> {
+  painted = picture.paint(checkpoint.snapshot, chosen)
+  match options.format {
+    :ppm => ppm.encode(painted)
+    :svg => {
+      title = if checkpoint.label.is_empty() {
+        "Checkpoint {checkpoint.number}"
+      } else {
+        "Checkpoint {checkpoint.number}: {checkpoint.label}"
+      }
+
+      subtitle = report.settings(options.placement, chosen)
+      svg.encode(painted, title, subtitle, figures.of(checkpoint.snapshot), chosen).into_bytes()
+    }
+  }
+}
+
 fn save_picture(checkpoint: Checkpoint, chosen: Scale, folder: Path, options: Options) {
-  path: Path = "{folder}/{options.placement.title}-{checkpoint.number.zero_pad(4)}.ppm"
+  path: Path =
+    "{folder}/{options.placement.title}-{checkpoint.number.zero_pad(4)}.{options.format.name}"
   if options.trace.path() is some(input) and io.is_same_file(input, path) {
     fail Failure { exit_code: exit_bad_input, message: "a picture would overwrite the trace" }
   }
 
-  io.save(path, ppm.encode(picture.paint(checkpoint.snapshot, chosen)), durable: false)
+  io.save(path, draw(checkpoint, chosen, options), durable: false)
 }
 
 fn run(options: Options) -> u8 {

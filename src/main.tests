@@ -63,8 +63,8 @@ test "a trace with no checkpoint has one at its end" with scenarios {
 
 test "a refused line is reported once with its number, and changes nothing" with scenarios {
   with_tool(() => {
-    clean = run_command("-", input: "alloc 1 8\nalloc 2 8\nfree 1\nalloc 3 40")
-    faulty = run_command("- -o faulty", input: """
+    clean = run_command("- -f ppm", input: "alloc 1 8\nalloc 2 8\nfree 1\nalloc 3 40")
+    faulty = run_command("- -o faulty -f ppm", input: """
       alloc 1 8
       alloc 2 8
 
@@ -106,11 +106,14 @@ test "a trace that can't be read stops the run before any output" with scenarios
 
 test "each checkpoint gets a picture, at the scale that the highest one needs" with scenarios {
   with_tool(() => {
-    expect run_command("in -o a/b -p best-fit").exit_code == 0
+    expect run_command("in -o a/b -p best-fit -f ppm").exit_code == 0
     expect drawing("a/b/best-fit-0001.ppm") == ["####", "####", "####", "####"]
     expect drawing("a/b/best-fit-0002.ppm") == ["..##", "..##", "..##", "..##"]
 
-    _ = run_command("-", input: "alloc 1 32\ncheckpoint\nalloc 2 200\ncheckpoint\nalloc 3 9999")
+    _ = run_command(
+      "- -f ppm",
+      input: "alloc 1 32\ncheckpoint\nalloc 2 200\ncheckpoint\nalloc 3 9999",
+    )
     expect drawing("maps/first-fit-0001.ppm") == ["##  ", "    ", "    ", "    "]
     expect drawing("maps/first-fit-0002.ppm") == ["### ", "####", "####", "####"]
     expect read_file_bytes("maps/first-fit-0003.ppm") is none
@@ -119,7 +122,7 @@ test "each checkpoint gets a picture, at the scale that the highest one needs" w
 
 test "a scale can be asked for, unless it would crop the heap" with scenarios {
   with_tool(() => {
-    expect run_command("in --side 2 --bytes-per-pixel 31") == CommandResult {
+    expect run_command("in --side 2 --bytes-per-pixel 31 -f ppm") == CommandResult {
       exit_code: 2,
       stderr: "heapmap: the heap reaches 128 bytes, so a map of 2 by 2 needs --bytes-per-pixel 32 or more\n",
     }
@@ -129,7 +132,7 @@ test "a scale can be asked for, unless it would crop the heap" with scenarios {
       expect run_command("in {option}").exit_code == 2
     }
 
-    expect run_command("in --side 4 --bytes-per-pixel 16").exit_code == 0
+    expect run_command("in --side 4 --bytes-per-pixel 16 -f ppm").exit_code == 0
     expect drawing("maps/first-fit-0002.ppm") == ["##  ", "..  ", "##  ", "..  "]
   })
 }
@@ -140,7 +143,17 @@ test "a picture that can't be saved stops the run, and the trace is never overwr
     expect run_command("in -o in").exit_code == 3
 
     write_file("first-fit-0001.ppm", sample)
-    expect run_command("first-fit-0001.ppm -o .").exit_code == 2
+    expect run_command("first-fit-0001.ppm -o . -f ppm").exit_code == 2
     expect read_file("first-fit-0001.ppm") == sample
+  })
+}
+
+test "the pictures are SVG unless PPM is asked for, and a label can't add markup" with scenarios {
+  with_tool(() => {
+    input = "alloc 1 2048\nalloc 2 1000\nfree 1\ncheckpoint <script>&"
+    expect run_command("-", input: input).exit_code == 0
+    page = read_file("maps/first-fit-0001.svg") else panic("it wasn't saved")
+    expect page.contains(">Checkpoint 1: &lt;script&gt;&amp;<")
+    expect page.contains(">first-fit, 16 by 16 pixels of 16 bytes<")
   })
 }

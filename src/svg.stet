@@ -1,0 +1,129 @@
+// Writes a picture as an SVG, with the checkpoint's figures and a legend beside it.
+import codec
+import markup
+import printf
+import ./figures { Figures }
+import ./hilbert
+import ./palette { Shade, full, max_age_step }
+import ./picture { Picture }
+import ./scale { Scale }
+
+// Every side that a picture can have divides this, or is a multiple of it.
+const map_size = 1024
+const panel_width = 320
+
+pub fn encode(picture: Picture, title: Str, subtitle: Str, found: Figures, scale: Scale) -> Text {
+  page: Html = """
+    <svg xmlns="http://www.w3.org/2000/svg" viewBox="0 0 1448 1136" style="background: #0e1017" font-family="sans-serif" font-size="17" fill="#9aa3b8">
+    <rect width="1448" height="1136" fill="#0e1017"/>
+    <text x="32" y="38" font-size="26" fill="#eef1f8">{title}</text>
+    <text x="32" y="65">{subtitle}</text>
+    <g transform="translate(32 80)">{map(picture)}</g>
+    <g transform="translate(1096 96)">{figure_list(found)}</g>
+    <g transform="translate(1096 480)">{legend(scale)}</g>
+    <g transform="translate(1096 730)">{address_key(scale)}</g>
+    </svg>
+
+    """
+  page.xml()
+}
+
+fn color(shade: Shade) -> Text { "#{codec.hex(shade.bytes())}" }
+
+fn size_text(bytes: Int) -> Text { printf.format_size(bytes, :binary) }
+
+// Each shade is one path, with a stroke for each run of it along a row.
+fn map(picture: Picture) -> Html {
+  var strokes = Map<Shade, Text>()
+  for y, row in picture.rows {
+    var x = 0
+    for run in row.chunks_by(shade => shade) {
+      strokes.get_or_insert(run[0], "").add("M{x} {y}.5h{run.size}")
+      x += run.size
+    }
+  }
+
+  var paths = List<Html>()
+  for shade, path in strokes { paths.push("<path stroke='{color(shade)}' d='{path}'/>\n") }
+  side = picture.rows.size
+  """
+    <svg width="{map_size}" height="{map_size}" viewBox="0 0 {side} {side}" shape-rendering="crispEdges">
+    {paths}</svg>
+    <rect x="-1" y="-1" width="{map_size + 2}" height="{map_size + 2}" fill="none" stroke="#343a4f"/>
+    """
+}
+
+fn figure_list(found: Figures) -> Html {
+  rows: List<(Text, Text)> = [
+    ("Top of the heap", size_text(found.top)),
+    ("Live total", size_text(found.live)),
+    ("Top above live", size_text(found.above_live())),
+    ("Free runs", found.free_runs.with_commas()),
+    ("Largest free run", size_text(found.largest_free_run)),
+  ]
+  var items = List<Html>()
+  for at, (name, value) in rows {
+    items.push("""
+      <text y="{72 * at}">{name}</text><text y="{72 * at + 32}" font-size="28" fill="#eef1f8">{value}</text>
+      """)
+  }
+
+  Html.join(items)
+}
+
+// A row of the ramp for each fill, from a full pixel down.
+fn legend(scale: Scale) -> Html {
+  width = panel_width / (max_age_step + 1)
+  var swatches = List<Html>()
+  for fill in 0..=full {
+    for age in 0..=max_age_step {
+      swatches.push("""
+        <rect x="{age * width}" y="{14 + 12 * (full - fill)}" width="{width}" height="12" fill="{color(:live(age, fill))}"/>
+        """)
+    }
+  }
+
+  // The ramp goes by the square root of age, so its middle is a quarter of the greatest.
+  """
+    <text>Age, counted in allocations</text>
+    <g shape-rendering="crispEdges">{swatches}</g>
+    <text y="84">0</text>
+    <text x="{panel_width / 2}" y="84" text-anchor="middle">{(scale.max_age / 4).with_commas()}</text>
+    <text x="{panel_width}" y="84" text-anchor="end">{scale.max_age.with_commas()}</text>
+    <text y="116">A dimmer pixel is partly free.</text>
+    <rect y="140" width="24" height="24" fill="{color(:gap)}" stroke="#343a4f"/><text x="36" y="158">Free</text>
+    <rect x="120" y="140" width="24" height="24" fill="{color(:above_top)}" stroke="#343a4f"/><text x="156" y="158">Above the top</text>
+    """
+}
+
+// A coarse copy of the curve, with the address at which each quarter of the map begins.
+fn address_key(scale: Scale) -> Html {
+  order = min(scale.order, 3)
+  step = panel_width / hilbert.side(order)
+  var points = List<Text>(), labels = List<Html>()
+  for position in 0..hilbert.length(order) {
+    pixel = hilbert.pixel_at(order, position)
+    (x, y) = (pixel.x * step + step / 2, pixel.y * step + step / 2)
+    points.push("{x},{y}")
+    if 4 * position % hilbert.length(order) == 0 {
+      pixels_before = position * hilbert.length(scale.order - order)
+
+      // A scale that was asked for can reach far past the address space, where there's no label.
+      address = pixels_before.checked_mul(scale.bytes_per_pixel) else continue
+      (anchor, shift) = if x < panel_width * 3 / 4 { ("start", -6) } else { ("end", 6) }
+      labels.push("""
+        <circle cx="{x}" cy="{y}" r="5"/>
+        <text x="{x + shift}" y="{y + 25}" text-anchor="{anchor}" stroke="#0e1017" stroke-width="6" paint-order="stroke">{size_text(address)}</text>
+        """)
+    }
+  }
+
+  """
+    <text>How addresses run</text>
+    <g transform="translate(0 20)">
+    <rect width="{panel_width}" height="{panel_width}" fill="none" stroke="#343a4f"/>
+    <polyline points="{points.join(" ")}" fill="none" stroke="#56608a" stroke-width="3" stroke-linejoin="round"/>
+    <g font-size="15" fill="#eef1f8">{labels}</g>
+    </g>
+    """
+}

@@ -1,0 +1,54 @@
+import random
+import ./heap { capacity }
+
+const some_figures = Figures {
+  top: 5120,
+  live: 1024,
+  padding: 9,
+  free_runs: 1200,
+  largest_free_run: 48,
+}
+
+// Draws the map's strokes again. Each pixel lists every color that was put on it.
+fn redrawn(page: Str, side: Size) -> List<List<Text>> {
+  var pixels = List.filled(side * side, List<Text>())
+  for line in page.lines().filter(line => line.starts_with("<path")) {
+    [_, stroke, _, path, _] = line.split('\'').list() else panic("a path has two attributes")
+    for run in path[1..].split('M') {
+      numbers = run.replace(".5h", " ").words().filter_map(word => word.to_int())
+      [x, y, length] = numbers else panic("a stroke has three numbers")
+      for step in 0..length { pixels[y * side + x + step].push(stroke) }
+    }
+  }
+
+  pixels
+}
+
+test "every pixel is drawn once, in its own color" (seed: u64) {
+  var rng = random.new(seed)
+  shades: [Shade; 4] = [:above_top, :gap, :live(0, 3), :live(40, 1)]
+  picture = Picture { rows: List.filled_by(8, _ => List.filled_by(8, _ => shades[rng.below(4)])) }
+  page = encode(picture, "", "", some_figures, Scale { order: 3, bytes_per_pixel: 1, max_age: 0 })
+  expect redrawn(page, 8) == picture.rows.join([]).map(shade => List.filled(1, color(shade)))
+}
+
+expect color(:gap) == "#1b1e2b"
+
+// The words that a reader sees, in order.
+fn words_of(page: Str) -> Text {
+  page.split('<').map(tag => (tag.cut('>').1 else "").trim()).filter(text => text != "").join("|")
+}
+
+test "the panel gives the figures, the ages and the addresses" {
+  scale = Scale { order: 4, bytes_per_pixel: 32, max_age: 8000 }
+  expect words_of(encode(Picture { rows: [[:gap]] }, "a", "b", some_figures, scale))
+    == "a|b|Top of the heap|5.0 KiB|Live total|1.0 KiB|Top above live|4.0 KiB|Free runs|1,200|"
+      + "Largest free run|48 B|Age, counted in allocations|0|2,000|8,000|"
+      + "A dimmer pixel is partly free.|Free|Above the top|"
+      + "How addresses run|0 B|2.0 KiB|4.0 KiB|6.0 KiB"
+}
+
+test "the key can be drawn at the extremes of scale" {
+  scale = Scale { order: each(0, 12), bytes_per_pixel: each(1, capacity), max_age: 0 }
+  expect address_key(scale).text().contains(">0 B<")
+}
