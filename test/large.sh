@@ -1,0 +1,34 @@
+#!/bin/sh
+# Runs large traces and the largest picture through the built program, $PROGRAM.
+set -eu
+
+same() {
+  [ "$1" = "$2" ] || { echo "expected '$2', but got '$1'"; exit 1; }
+}
+
+# About 850,000 lines of the example server, whose live totals awk can add up by itself.
+awk -v requests=100000 -f "$(dirname "$0")/../examples/server.awk" > server.trace
+live=$(awk '
+  $1 == "alloc" { size[$2] = $3; live += $3 }
+  $1 == "free" { live -= size[$2]; delete size[$2] }
+  $1 == "checkpoint" { printf "%d\n", live }' server.trace)
+
+for placement in first-fit best-fit size-class; do
+  "$PROGRAM" server.trace --placement $placement > table
+  same "$(awk 'NR > 2 { print $3 }' table)" "$live"
+  same "$(tail -n 1 maps/$placement-0003.svg)" '</svg>'
+done
+
+# 200,000 holes, and then as many requests that fit none of them. A search that visited each hole
+# wouldn't finish in time.
+awk 'BEGIN {
+  for (n = 1; n <= 400000; n++) print "alloc", n, 16
+  for (n = 1; n <= 400000; n += 2) print "free", n
+  for (n = 1; n <= 400000; n += 2) print "alloc", n, 32
+}' > comb.trace
+
+for placement in first-fit best-fit; do
+  "$PROGRAM" - --placement $placement --format ppm --side 4096 --out largest < comb.trace > table
+  same "$(awk 'NR == 3 { print $2, $3, $4, $5, $6, $7 }' table)" '12800000 9600000 3200000 0 200000 16'
+  same $(($(wc -c < largest/$placement-0001.ppm))) $((17 + 3 * 4096 * 4096))
+done
