@@ -9,6 +9,8 @@
   It's still part of its block, so it's painted, and it isn't a free run.
 - Several blocks can share a pixel, which can have only one color. Here it takes the oldest one's,
   since that's the block that has pinned the memory longest.
+- Is `free 0x0` a mistake? C allows it, but SPEC.md has every free of an address that isn't live
+  reported, so it's reported too.
 
 ## Rules that must always hold
 1. Every position on the curve has a pixel of its own, and mapping it there and back gives the same
@@ -18,6 +20,28 @@
 4. Freeing an address that isn't live, or freeing it twice, is reported with its trace line and
    changes nothing.
 5. A block's pixels are exactly the curve positions that its bytes cover, scaled by the bytes per
-   pixel. No live block is left out of a picture, and no free gap looks live.
+   pixel. No live block is left out of a picture, and a pixel with no live byte is dark.
 6. Each block goes where the chosen placement says, and the printed figures are those of the heap in
    the picture.
+
+## Other rules
+- Blocks start and end on multiples of 16 bytes, and have no header. A request for 0 bytes takes 16.
+- First fit takes the lowest gap that's large enough, and best fit the smallest, or the lowest of
+  those. A block takes its gap's low end. If no gap fits, the top rises.
+- Size classes go up by 16 to 128 bytes, and then by four steps to each doubling, up to 4 KiB. A
+  class has its own slabs of 16 KiB, and takes its lowest free slot. An empty slab is given back.
+  Larger blocks take whole pages of 4 KiB. They and the slabs are placed by first fit.
+- A free run is any whole stretch below the top with no live block in it, even if it's inside a slab
+  that only one class can use. The space above the top isn't one, and is drawn darker.
+- A block's age is the number of allocations since its own. Color goes by the square root of that,
+  and the reddest is the greatest age at any of the run's checkpoints.
+- A pixel that's only partly live is dimmer, by thirds.
+- An `alloc` at an address that's still live, or one that the address space of 2^60 bytes has no
+  room for, is treated like a bad free: it's reported, it changes nothing, and the exit code is 1.
+- A line that can't be parsed stops the run before anything is printed or saved.
+- With no options for the scale, the map is the smallest that holds the heap at 16 bytes per pixel,
+  up to 512 by 512. The bytes per pixel are then the least power of two that fits. With only
+  `--bytes-per-pixel`, the map grows as far as 4096 by 4096. A scale that would crop the heap is
+  refused, with exit code 2.
+- A picture replaces any earlier file of its name, unless that's the trace that the command names.
+  Other files in the folder are left alone, even the pictures of an earlier and longer run.
