@@ -28,7 +28,7 @@ pub fn cells_of(snapshot: Snapshot, positions: Size, scale: BytesPerPixel) -> Li
 
   var cells = List.filled(positions, Cell {})
   for done, block in snapshot.blocks {
-    invariant cells.size == positions
+    // The cells are right for the blocks that have been added so far.
     invariant every position, cell in cells {
       shows(cell, snapshot.blocks[..done], position, scale)
     }

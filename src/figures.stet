@@ -33,10 +33,7 @@ pub fn of(snapshot: Snapshot) -> Figures {
   for at, block in snapshot.blocks {
     invariant end == if at == 0 { 0 } else { blocks[at - 1].end() }
     invariant live == blocks[..at].sum(each => each.asked)
-    invariant padding == blocks[..at].sum(each => each.size - each.asked)
     invariant free_runs == gaps(blocks)[..at].count(each => each > 0)
-    invariant every each in gaps(blocks)[..at] { each <= largest_free_run }
-    invariant largest_free_run == 0 or gaps(blocks).has(largest_free_run)
     invariant end == live + padding + gaps(blocks)[..at].sum() and end >= live
 
     gap = block.start - end

@@ -26,6 +26,12 @@ pub fn paint(snapshot: Snapshot, scale: Scale) -> Picture {
 
   cells = cells_of(snapshot, hilbert.length(scale.order), scale.bytes_per_pixel)
   in_heap = snapshot.top().ceil_div(scale.bytes_per_pixel)
+
+  // Nothing is lost by not looking at the cells above the top.
+  prove every position, cell in cells {
+    (position < in_heap and cell.live_bytes != 0) == is_covered(snapshot, scale, position)
+  }
+
   rows = List.filled_by(hilbert.side(scale.order), y => {
     List.filled_by(hilbert.side(scale.order), x => {
       position = position_of(scale.order, Pixel { x, y })
