@@ -1,8 +1,6 @@
 // The Hilbert curve, which visits every pixel of a square picture, a step at a time.
 part proofs/hilbert
 
-import arrays
-
 pub const max_order = 12
 
 // A curve of order n has n levels, and fills a picture that's 2^n pixels on a side.
@@ -119,8 +117,8 @@ fn two_levels_at(turn: Turn, x: TwoBits, y: TwoBits) -> TwoLevels {
 }
 
 // These are indexed by 16 * turn + place, and by 16 * turn + 4 * x + y.
-const by_place: [TwoLevels; 64] = arrays.filled_by(i => two_levels(i / 16, i / 4 % 4, i % 4))
-const by_pixel: [TwoLevels; 64] = arrays.filled_by(i => two_levels_at(i / 16, i / 4 % 4, i % 4))
+const by_place: List<TwoLevels> = List.filled_by(64, i => two_levels(i / 16, i / 4 % 4, i % 4))
+const by_pixel: List<TwoLevels> = List.filled_by(64, i => two_levels_at(i / 16, i / 4 % 4, i % 4))
 
 // Goes down two levels at each step, by a table. An odd order takes its top level alone.
 pub fn pixel_at(order: Order, position: Int) -> Pixel {
