@@ -49,10 +49,16 @@ fn model_fit(used: [(Int, Int)], size: Int, is_best: Bool) -> Int {
 
 // Returns the new block's start, and its slab's if it has one.
 fn model_class_place(live: [Placed], size: Int) -> (Int, Int?) {
-  for slab in live.filter(each => each.block.size == size).filter_map(each => each.slab).sorted() {
-    for slot in slab..=slab + 16_384 - size by size {
-      if live.all(each => each.block.start != slot) { return (slot, slab) }
+  var slabs = live.filter_map(each => if each.block.size == size { each.slab } else { none })
+  slabs.sort()
+  slabs.dedup()
+  for slab in slabs {
+    var is_taken = List.filled(16_384 / size, false)
+    for each in live {
+      if each.slab == slab { is_taken[(each.block.start - slab) / size] = true }
     }
+
+    if is_taken.find(false) is some(slot) { return (slab + slot * size, slab) }
   }
 
   used = live.map(each => {
@@ -64,65 +70,108 @@ fn model_class_place(live: [Placed], size: Int) -> (Int, Int?) {
   (start, if size <= 4096 { start } else { none })
 }
 
-table Request | asked: Int | aligned: Int | class: Int {
-  nothing     | 0          | 16           | 16
-  word        | 16         | 16           | 16
-  pair        | 17         | 32           | 32
-  triple      | 48         | 48           | 48
-  odd         | 130        | 144          | 160
-  buffer      | 3500       | 3504         | 3584
-  page        | 4096       | 4096         | 4096
-  large       | 4097       | 4112         | 8192
-  huge        | 20_000     | 20_000       | 20_480
-}
+// The classes that have slabs, and the first few that take whole pages.
+const small_classes = [
+  16, 32, 48, 64, 80, 96, 112, 128, 160, 192, 224, 256, 320, 384, 448, 512, 640, 768, 896, 1024,
+  1280, 1536, 1792, 2048, 2560, 3072, 3584, 4096,
+]
 
-fn model_place(placement: Placement, live: [Placed], request: Request) -> (Int, Int, Int?) {
+const classes: List<Int> = small_classes[..] + [8192, 12_288, 16_384, 20_480]
+
+fn model_place(placement: Placement, live: [Placed], asked: Int) -> (Int, Int, Int?) {
   if placement is :size_class {
-    (start, slab) = model_class_place(live, request.class)
-    return (start, request.class, slab)
+    class = classes.first_where(size => size >= asked) else panic("the model has no such class")
+    (start, slab) = model_class_place(live, class)
+    return (start, class, slab)
   }
 
+  size = if asked == 0 { 16 } else { (asked + 15) / 16 * 16 }
   used = live.map(each => (Int(each.block.start), each.block.start + each.block.size))
-  (model_fit(used, request.aligned, placement is :best_fit), request.aligned, none)
+  (model_fit(used, size, placement is :best_fit), size, none)
 }
 
-// The runs are long, so that slabs fill up and gaps are split and joined many times over.
+// Takes each step in both the replay and the model.
+type Comparison { placement: Placement, replay: Replay, live: List<Placed> = [], born: Size = 0 }
+
+fn Comparison.new(placement: Placement) -> Comparison {
+  Comparison { placement, replay: Replay.new(placement) }
+}
+
+fn Comparison.alloc(edit self, address: Address, asked: Int) {
+  if @live.any(each => each.address == address) {
+    expect @replay.alloc(address, u64(asked)) fails :still_live(_)
+    return
+  }
+
+  expect @replay.alloc(address, u64(asked)) succeeds
+  @born += 1
+  (start, size, slab) = model_place(@placement, @live, asked)
+  @live.push(Placed { address, block: Block { start, size, asked, born: @born }, slab })
+  expect @replay.starts.get(address) == start
+}
+
+fn Comparison.free(edit self, address: Address) {
+  if @live.find_where(each => each.address == address) is some(at) {
+    expect @replay.free(address, 1) succeeds
+    _ = @live.swap_remove(at)
+  } else {
+    expect @replay.free(address, 1) fails _
+  }
+}
+
+fn Comparison.expect_same_blocks(self) {
+  expect @replay.snapshot().blocks == @live.map(each => each.block).sorted_by(block => block.start)
+}
+
+// The runs are long and the sizes few, so that gaps are split and joined many times over.
 test "every placement agrees with the model" (placement: Placement, seed: u64) {
-  var rng = random.new(seed), replay = Replay.new(placement), live = List<Placed>(), born = 0
-  for line in 1..=300 {
+  sizes = [0, 16, 17, 48, 130, 3500, 4096, 4097, 20_000]
+  var rng = random.new(seed), both = Comparison.new(placement)
+  for _ in 0..300 {
     address = u64(rng.below(60))
-    found = live.find_where(each => each.address == address)
-    if rng.below(5) < 2 {
-      is_freed = {
-        replay.free(address, line)
-        true
-      } catch _ {
-        false
-      }
+    if rng.below(5) < 2 { both.free(address) } else { both.alloc(address, sizes[rng.below(9)]) }
+    both.expect_same_blocks()
+  }
+}
 
-      expect is_freed == (found is not none)
-      if found is some(at) { _ = live.remove(at) }
-    } else {
-      request = Request.all[rng.below(Request.all.size)]
-      is_placed = {
-        replay.alloc(address, u64(request.asked))
-        true
-      } catch _ {
-        false
-      }
-
-      expect is_placed == (found is none)
-      if is_placed {
-        born += 1
-        (start, size, slab) = model_place(placement, live, request)
-        live.push(Placed {
-          address,
-          block: Block { start, size, asked: request.asked, born },
-          slab,
-        })
-      }
+// Each round asks for the least size of every class, the greatest, or one in between.
+test "every placement agrees with the model on every class" (placement: Placement, seed: u64) {
+  var rng = random.new(seed), both = Comparison.new(placement)
+  var order = List.filled_by(classes.size, at => at)
+  for _ in 0..8 {
+    rng.shuffle(edit order)
+    for at in order {
+      (least, greatest) = (if at == 0 { 0 } else { classes[at - 1] + 1 }, classes[at])
+      asked = [least, greatest, least + rng.below(greatest - least)][rng.below(3)]
+      both.alloc(u64(both.born), asked)
+      if rng.below(3) > 0 { both.free(u64(rng.below(both.born))) }
     }
 
-    expect replay.snapshot().blocks == live.map(each => each.block).sorted_by(block => block.start)
+    both.expect_same_blocks()
   }
+}
+
+test "each class fills its slabs, reuses their slots and gives them back as the model does" {
+  class = each(small_classes)
+  slots = 16_384 / class
+  var rng = random.new(u64(class)), both = Comparison.new(:size_class)
+  for n in 0..2 * slots + 1 { both.alloc(u64(n), class) }
+  expect both.replay.snapshot().top() == 2 * 16_384 + class
+
+  // Holes are made in both full slabs, in no order, and then more is asked for than they hold.
+  for _ in 0..min(slots, 40) { both.free(u64(rng.below(2 * slots))) }
+  for _ in 0..min(slots, 40) + 1 { both.alloc(u64(both.born), class) }
+  both.expect_same_blocks()
+
+  // A large block can't have the first slab's pages until the last of its slots is free.
+  var first_slab = both.live.filter(each => each.slab == 0).map(each => each.address)
+  expect first_slab.size == slots
+  rng.shuffle(edit first_slab)
+  for address in first_slab[1..] { both.free(address) }
+  both.alloc(u64(both.born), 16_384)
+  both.free(first_slab[0])
+  both.alloc(u64(both.born), 16_384)
+  expect both.replay.snapshot().blocks[0].size == 16_384
+  both.alloc(u64(both.born), class)
+  both.expect_same_blocks()
 }
