@@ -3,13 +3,13 @@ type Small = Int where 1 <= it <= 6
 
 // Each step adds a gap at its address, or removes the one that's there.
 test "the fits are those of a search through a plain list" (steps: List<(Start, Small)>) {
-  var tree = GapTree.empty, gaps = List<Gap>()
+  var tree = GapTree.empty, gaps = List<Span>()
   for (start, size) in steps {
     if gaps.find_where(gap => gap.start == start) is some(at) {
       tree.remove(gaps.remove(at))
     } else {
-      gaps.push(Gap { start, size })
-      tree.add(Gap { start, size })
+      gaps.push(Span { start, size })
+      tree.add(Span { start, size })
     }
 
     for wanted in 1..=7 {
@@ -26,8 +26,8 @@ fn GapTree.depth(self) -> Int {
 
 test "evenly spaced gaps, added and removed in order, leave the tree shallow" {
   var tree = GapTree.empty
-  for n in 0..10_000 { tree.add(Gap { start: 64 * n, size: 32 }) }
-  for n in 0..10_000 by 2 { tree.remove(Gap { start: 64 * n, size: 32 }) }
+  for n in 0..10_000 { tree.add(Span { start: 64 * n, size: 32 }) }
+  for n in 0..10_000 by 2 { tree.remove(Span { start: 64 * n, size: 32 }) }
   expect tree.depth() <= 40
   expect tree.first_fit(32) == 64
 }

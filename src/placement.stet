@@ -1,5 +1,6 @@
 // Chooses each block's size and place.
-import ./free_space { Fit, FreeSpace }
+import ./free_space { FreeSpace }
+import ./gaps { Fit }
 import ./heap { Block, Offset, capacity }
 import ./size_classes { SizeClasses, class_size }
 
