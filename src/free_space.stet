@@ -1,34 +1,92 @@
 // Hands out stretches of the address space, and takes them back.
+part proofs/free_space
+
 import ./gaps { Fit, Gaps }
 import ./heap { Offset, capacity }
-import ./span { Span }
+import ./span { Span, has_room }
 
-// Everything from `top` up is free. The gaps are below it, and touch neither it nor each other.
-pub type FreeSpace { top: Offset = 0, gaps: Gaps = Gaps.new() }
+// Everything from `top` up is free. `taken` is what has been reserved and not yet released.
+pub type FreeSpace {
+  top: Offset = 0,
+  gaps: Gaps = Gaps.new(),
+  pub readonly taken: ProofOnly<SpecSet<Span>> = proof_only(SpecSet<Span>()),
+}
+  // The gaps are below the top, and touch neither it nor each other.
+  claim every gap: Span {
+    if @gaps.has(gap) { gap.end() < @top }
+  }
+  claim every a: Span {
+    every b: Span {
+      if @gaps.has(a) and @gaps.has(b) { a == b or a.end() < b.start or b.end() < a.start }
+    }
+  }
+  // No byte is handed out twice, or is both free and taken.
+  claim every a: Span {
+    every b: Span {
+      if @taken.has(a) and @taken.has(b) { a == b or a.is_apart_from(b) }
+    }
+  }
+  claim every span: Span {
+    if @taken.has(span) { span.end() <= @top }
+  }
+  claim every gap: Span {
+    every span: Span {
+      if @gaps.has(gap) and @taken.has(span) { gap.is_apart_from(span) }
+    }
+  }
+  // No byte is lost.
+  claim every byte in 0..@top { is_accounted_for(byte, @gaps, @taken) }
 
-pub fn FreeSpace.new() -> FreeSpace { FreeSpace {} }
+spec fn is_accounted_for(byte: Int, gaps: Gaps, taken: SpecSet<Span>) -> Bool {
+  any span: Span { span.has(byte) and (gaps.has(span) or taken.has(span)) }
+}
+
+pub fn FreeSpace.new() -> FreeSpace {
+  claim every span: Span { not result.taken.has(span) }
+
+  FreeSpace {}
+}
 
 // Takes the low end of a gap, or else raises the top. Returns none if there's no room there either.
-pub fn FreeSpace.reserve(edit self, size: Offset, fit: Fit) -> Offset? {
+pub fn FreeSpace.reserve(edit self, size: Offset, fit: Fit) -> Span? {
   require size > 0
+  claim (result is not none) == has_room(old @taken, size)
+  claim if result is none { identical(self, old self) }
+  claim if result is some(span) {
+    span.size == size
+      and span.is_free(old @taken)
+      and identical(@taken, (old @taken).with_key(span))
+  }
 
+  claim if result is some(span) and fit is :first { span.is_first_fit(old @taken) }
+  claim if result is some(span) and fit is :best { span.is_best_fit(old @taken) }
+
+  proof free_spans_are_known(self)
+  proof gaps_are_known(self)
   if @gaps.find(size, fit) is some(gap) {
+    span = Span { start: gap.start, size }
+    prove span.is_free(@taken)
     @gaps.remove(gap)
-    if gap.size > size {
-      @gaps.add(Span { start: gap.start + size, size: gap.size - size })
-    }
-
-    return gap.start
+    if gap.size > size { @gaps.add(Span { start: span.end(), size: gap.size - size }) }
+    @taken = proof_only(@taken.with_key(span))
+    return span
   }
 
   if size > capacity - @top { return none }
-  @top += size
-  @top - size
+  span = Span { start: @top, size }
+  prove span.is_free(@taken)
+  @top = span.end()
+  @taken = proof_only(@taken.with_key(span))
+  span
 }
 
 // Takes back what `reserve` gave, and joins it to the free space on either side.
-pub fn FreeSpace.release(edit self, start: Offset, size: Offset) {
-  var low = start, high: Offset = start + size
+pub fn FreeSpace.release(edit self, span: Span) {
+  proved require @taken.has(span)
+  claim identical(@taken, (old @taken).without(span))
+
+  @taken = proof_only(@taken.without(span))
+  var low = span.start, high = span.end()
   if @gaps.ending_at(low) is some(below) {
     low = below.start
     @gaps.remove(below)

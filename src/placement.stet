@@ -3,6 +3,7 @@ import ./free_space { FreeSpace }
 import ./gaps { Fit }
 import ./heap { Block, Offset, capacity }
 import ./size_classes { SizeClasses, class_size }
+import ./span { Span }
 
 pub table Placement | title: Str {
   first_fit         | "first-fit"
@@ -31,7 +32,7 @@ pub fn Allocator.place(edit self, request: u64, born: Size) -> Block? {
   match edit self {
     :by_fit(space, fit) => {
       size = max(asked, 1).round_up(alignment)
-      Block { start: try space.reserve(size, fit), size, asked, born }
+      Block { start: (try space.reserve(size, fit)).start, size, asked, born }
     }
     :by_class(classes) => {
       size = class_size(asked)
@@ -42,7 +43,7 @@ pub fn Allocator.place(edit self, request: u64, born: Size) -> Block? {
 
 pub fn Allocator.release(edit self, block: Block) {
   match edit self {
-    :by_fit(space, _) => space.release(block.start, block.size)
+    :by_fit(space, _) => space.release(Span { start: block.start, size: block.size })
     :by_class(classes) => classes.release(block.start, block.size)
   }
 }

@@ -3,6 +3,7 @@
 import sorted
 import ./free_space { FreeSpace }
 import ./heap { Offset }
+import ./span { Span }
 
 const page_size = 4096
 const slab_size = 4 * page_size
@@ -31,7 +32,7 @@ pub fn SizeClasses.new() -> SizeClasses { SizeClasses {} }
 
 // Takes the lowest free slot of this class. Returns none if the address space is full.
 pub fn SizeClasses.reserve(edit self, class: Offset) -> Offset? {
-  if class > page_size { return @pages.reserve(class, :first) }
+  if class > page_size { return @pages.reserve(class, :first)?.start }
 
   start = @lowest_slab_with_room(class) else try @add_slab(class)
   edit slab = @slabs.get(start) else panic("a slab with room exists")
@@ -44,7 +45,7 @@ pub fn SizeClasses.reserve(edit self, class: Offset) -> Offset? {
 }
 
 pub fn SizeClasses.release(edit self, slot: Offset, class: Offset) {
-  if class > page_size { return @pages.release(slot, class) }
+  if class > page_size { return @pages.release(Span { start: slot, size: class }) }
 
   var at_or_below = @slabs.iter().at_most(slot).descending()
   start = at_or_below.next()?.key else panic("a small block is in a slab")
@@ -56,7 +57,7 @@ pub fn SizeClasses.release(edit self, slot: Offset, class: Offset) {
   } else {
     _ = @with_room.remove((class, start))
     _ = @slabs.remove(start)
-    @pages.release(start, slab_size)
+    @pages.release(Span { start, size: slab_size })
   }
 }
 
@@ -67,7 +68,7 @@ fn SizeClasses.lowest_slab_with_room(self, class: Offset) -> Offset? {
 }
 
 fn SizeClasses.add_slab(edit self, class: Offset) -> Offset? {
-  start = try @pages.reserve(slab_size, :first)
+  start = (try @pages.reserve(slab_size, :first)).start
   _ = @slabs.put(start, Slab { unused: start })
   _ = @with_room.add((class, start))
   start
