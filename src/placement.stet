@@ -36,7 +36,7 @@ pub fn Allocator.place(edit self, request: u64, born: Size) -> Block? {
     }
     :by_class(classes) => {
       size = class_size(asked)
-      Block { start: try classes.reserve(size), size, asked, born }
+      Block { start: (try classes.reserve(size)).start, size, asked, born }
     }
   }
 }
@@ -44,6 +44,6 @@ pub fn Allocator.place(edit self, request: u64, born: Size) -> Block? {
 pub fn Allocator.release(edit self, block: Block) {
   match edit self {
     :by_fit(space, _) => space.release(Span { start: block.start, size: block.size })
-    :by_class(classes) => classes.release(block.start, block.size)
+    :by_class(classes) => classes.release(Span { start: block.start, size: block.size })
   }
 }

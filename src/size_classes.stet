@@ -1,12 +1,12 @@
 // Size-class placement. Small blocks of one size share a slab, which no other size can use until
 // it's empty. Slabs and large blocks take whole pages, by first fit.
+part proofs/size_classes
+
 import sorted
 import ./free_space { FreeSpace }
 import ./heap { Offset }
-import ./span { Span }
-
-const page_size = 4096
-const slab_size = 4 * page_size
+import ./slab { Slab, SmallClass, page_size, slab_size }
+import ./span { Span, has_room }
 
 // The classes go up by 16 to 128, and then by four steps to each doubling, as far as a page.
 pub fn class_size(asked: Offset) -> Offset {
@@ -19,57 +19,210 @@ pub fn class_size(asked: Offset) -> Offset {
   max(asked, 1).round_up(step)
 }
 
-// The slots from `unused` up have never been handed out. `freed` has the free ones below that.
-type Slab { unused: Offset, freed: Heap<Offset> = Heap(), live_slots: Size = 0 }
-
+// `taken` is the blocks that have been reserved and not yet released.
 pub type SizeClasses {
   pages: FreeSpace = FreeSpace.new(),
-  slabs: sorted.SortedMap<Int, Slab> = sorted.SortedMap.new(),       // by their starts
-  with_room: sorted.SortedSet<(Int, Int)> = sorted.SortedSet.new(),  // each is a class and a start
+  slabs: sorted.SortedMap<Int, Slab> = sorted.SortedMap.new(),           // by their starts
+  with_room: sorted.SortedMap<(Int, Int), ()> = sorted.SortedMap.new(),  // a class and a start
+  pub readonly taken: ProofOnly<SpecSet<Span>> = proof_only(SpecSet<Span>()),
+}
+  claim @slabs.is_valid() and @with_room.is_valid()
+  // Each slab has pages of its own, and a live block to justify them.
+  claim every start: Int {
+    if @slabs.value_of(start) is some(slab) {
+      slab.pages.start == start and @pages.taken.has(slab.pages) and not slab.is_empty()
+    }
+  }
+  claim every key: (Int, Int) {
+    (@with_room.value_of(key) is not none)
+      == (@slabs.value_of(key.1) is some(slab) and slab.class == key.0 and not slab.is_full())
+  }
+  // A small block is a slot of a slab, and a large one is pages that aren't a slab.
+  claim every span: Span {
+    if @pages.taken.has(span) { span.size > page_size }
+  }
+  claim every span: Span {
+    if span.size > page_size {
+      @taken.has(span) == (@pages.taken.has(span) and @slabs.value_of(span.start) is none)
+    }
+  }
+  claim every span: Span {
+    if span.size <= page_size {
+      @taken.has(span)
+        == any start: Int { @slabs.value_of(start) is some(slab) and slab.is_taken(span) }
+    }
+  }
+
+pub fn SizeClasses.new() -> SizeClasses {
+  claim every span: Span { not result.taken.has(span) }
+
+  SizeClasses {}
 }
 
-pub fn SizeClasses.new() -> SizeClasses { SizeClasses {} }
-
-// Takes the lowest free slot of this class. Returns none if the address space is full.
-pub fn SizeClasses.reserve(edit self, class: Offset) -> Offset? {
-  if class > page_size { return @pages.reserve(class, :first)?.start }
-
-  start = @lowest_slab_with_room(class) else try @add_slab(class)
-  edit slab = @slabs.get(start) else panic("a slab with room exists")
-  slab.live_slots += 1
-  if slab.live_slots == slab_size / class { _ = @with_room.remove((class, start)) }
-  if slab.freed.pop((a, b) => a < b) is some(slot) { return slot }
-
-  slab.unused += class
-  slab.unused - class
-}
-
-pub fn SizeClasses.release(edit self, slot: Offset, class: Offset) {
-  if class > page_size { return @pages.release(Span { start: slot, size: class }) }
-
-  var at_or_below = @slabs.iter().at_most(slot).descending()
-  start = at_or_below.next()?.key else panic("a small block is in a slab")
-  edit slab = @slabs.get(start) else panic("that slab was just found")
-  slab.live_slots -= 1
-  if slab.live_slots > 0 {
-    slab.freed.push(slot, (a, b) => a < b)
-    _ = @with_room.add((class, start))
-  } else {
-    _ = @with_room.remove((class, start))
-    _ = @slabs.remove(start)
-    @pages.release(Span { start, size: slab_size })
+pub spec fn SizeClasses.is_vacant(self, slot: Span) -> Bool {
+  any start: Int {
+    @slabs.value_of(start) is some(slab) and slab.is_vacant(slot)
   }
 }
 
-fn SizeClasses.lowest_slab_with_room(self, class: Offset) -> Offset? {
-  var of_class = @with_room.iter().at_least((class, 0)).less_than((class + 1, 0))
-  (_, start) = try of_class.next()
-  start
+pub spec fn SizeClasses.has_vacancy(self, class: Int) -> Bool {
+  any slot: Span { slot.size == class and @is_vacant(slot) }
 }
 
-fn SizeClasses.add_slab(edit self, class: Offset) -> Offset? {
-  start = (try @pages.reserve(slab_size, :first)).start
-  _ = @slabs.put(start, Slab { unused: start })
-  _ = @with_room.add((class, start))
-  start
+// A small block needs a vacant slot or room for a new slab, and a large one needs its pages.
+pub spec fn SizeClasses.has_room(self, class: Int) -> Bool {
+  @has_vacancy(class) or has_room(@pages.taken, if class > page_size { class } else { slab_size })
+}
+
+// It's the lowest vacant slot of its class. If there's none, it starts the first pages that fit.
+pub spec fn SizeClasses.is_next(self, block: Span) -> Bool {
+  if block.size > page_size { return block.is_first_fit(@pages.taken) }
+  if @has_vacancy(block.size) {
+    @is_vacant(block) and every slot: Span {
+      if slot.size == block.size and @is_vacant(slot) { block.start <= slot.start }
+    }
+  } else {
+    any pages: Span {
+      pages.start == block.start and pages.size == slab_size and pages.is_first_fit(@pages.taken)
+    }
+  }
+}
+
+// Returns none if the address space is full.
+pub fn SizeClasses.reserve(edit self, class: Offset) -> Span? {
+  require class > 0
+  claim (result is not none) == (old self).has_room(class)
+  claim if result is none { identical(self, old self) }
+  claim if result is some(block) {
+    block.size == class
+      and block.is_free(old @taken)
+      and (old self).is_next(block)
+      and identical(@taken, (old @taken).with_key(block))
+  }
+
+  if class > page_size { return @reserve_pages(class) }
+
+  proof vacancies_are_in_open_slabs(self, class)
+  start = @lowest_slab_with_room(class) else return @reserve_in_new_slab(class)
+  proof lowest_slab_is_first(self, class, start)
+  @reserve_in_slab(start)
+}
+
+fn SizeClasses.reserve_pages(edit self, class: Offset) -> Span? {
+  require class > page_size
+  claim (result is not none) == has_room(old @pages.taken, class)
+  claim if result is none { identical(self, old self) }
+  claim if result is some(block) {
+    block.size == class
+      and block.is_free(old @taken)
+      and block.is_first_fit(old @pages.taken)
+      and identical(@taken, (old @taken).with_key(block))
+  }
+
+  block = try @pages.reserve(class, :first)
+  @taken = proof_only(@taken.with_key(block))
+  block
+}
+
+fn SizeClasses.reserve_in_slab(edit self, start: Int) -> Span {
+  proved require @slabs.value_of(start) is some(slab) and not slab.is_full()
+  claim (old @slabs).value_of(start) is some(slab) and slab.is_vacant(result) and every slot: Span {
+    if slab.is_vacant(slot) { result.start <= slot.start }
+  }
+
+  claim result.is_free(old @taken) and identical(@taken, (old @taken).with_key(result))
+
+  edit slab = @slabs.get(start) else panic("a slab with room exists")
+  block = slab.reserve()
+  if slab.is_full() { _ = @with_room.remove((slab.class, start)) }
+  @taken = proof_only(@taken.with_key(block))
+  block
+}
+
+fn SizeClasses.reserve_in_new_slab(edit self, class: SmallClass) -> Span? {
+  claim (result is not none) == has_room(old @pages.taken, slab_size)
+  claim if result is none { identical(self, old self) }
+  claim if result is some(block) {
+    block.size == class
+      and block.is_free(old @taken)
+      and identical(@taken, (old @taken).with_key(block))
+      and any pages: Span {
+        pages.start == block.start
+          and pages.size == slab_size
+          and pages.is_first_fit(old @pages.taken)
+      }
+  }
+
+  pages = try @pages.reserve(slab_size, :first)
+  var slab = Slab.new(pages, class)
+  block = slab.reserve()
+  if not slab.is_full() { _ = @with_room.put((class, pages.start), ()) }
+  _ = @slabs.put(pages.start, slab)
+  @taken = proof_only(@taken.with_key(block))
+  block
+}
+
+pub fn SizeClasses.release(edit self, block: Span) {
+  proved require @taken.has(block)
+  claim identical(@taken, (old @taken).without(block))
+
+  if block.size > page_size {
+    @pages.release(block)
+  } else {
+    start = @slab_holding(block)
+    edit slab = @slabs.get(start) else panic("that slab was just found")
+    slab.release(block)
+    if slab.is_empty() {
+      @pages.release(slab.pages)
+      _ = @with_room.remove((block.size, start))
+      _ = @slabs.remove(start)
+    } else {
+      _ = @with_room.put((block.size, start), ())
+    }
+
+    prove every other: Int {
+      other == start or identical(@slabs.value_of(other), (old @slabs).value_of(other))
+    }
+
+    prove every other: Int {
+      other == start or not (@slabs.value_of(other) is some(each) and each.is_taken(block))
+    }
+
+    prove every span: Span {
+      (@slabs.value_of(start) is some(each) and each.is_taken(span))
+        == (span != block and (old @slabs).value_of(start) is some(each) and each.is_taken(span))
+    }
+  }
+
+  @taken = proof_only(@taken.without(block))
+}
+
+fn SizeClasses.slab_holding(self, block: Span) -> Int {
+  proved require block.size <= page_size and @taken.has(block)
+  claim @slabs.value_of(result) is some(slab) and slab.is_taken(block)
+
+  var at_or_below = @slabs.iter().at_most(block.start).descending()
+  at_or_below.next()?.key else panic("a small block is in a slab")
+}
+
+fn SizeClasses.lowest_slab_with_room(self, class: SmallClass) -> Int? {
+  claim if result is some(lowest) { @is_open(lowest, class) }
+  claim every start: Int {
+    if @is_open(start, class) { result is some(lowest) and lowest <= start }
+  }
+
+  prove every start: Int {
+    if @is_open(start, class) {
+      start >= 0 and @with_room.value_of((class, start)) is not none
+    }
+  }
+
+  var of_class = @with_room.iter().at_least((class, 0))
+  (found, start) = (try of_class.next()).key
+  if found == class { start } else { none }
+}
+
+// A slab of this class starts here, and isn't full.
+spec fn SizeClasses.is_open(self, start: Int, class: Int) -> Bool {
+  @slabs.value_of(start) is some(slab) and slab.class == class and not slab.is_full()
 }
