@@ -1,5 +1,6 @@
 // The live blocks of the simulated heap, which starts at address 0.
 import sorted
+import ./span { Span }
 
 // The address space. It's far more than any machine has, and leaves room for sums in an Int.
 pub const capacity = 1 << 60
@@ -12,6 +13,8 @@ pub data Block { start: Offset, size: Offset, asked: Offset, born: Size }
   where size > 0 and asked <= size and start + size <= capacity
 
 pub fn Block.end(self) -> Offset { @start + @size }
+
+pub fn Block.span(self) -> Span { Span { start: @start, size: @size } }
 
 pub spec fn are_apart(a: Block, b: Block) -> Bool { a.end() <= b.start or b.end() <= a.start }
 
@@ -30,16 +33,28 @@ pub type SimulatedHeap { by_start: sorted.SortedMap<Int, Block> }
     every b in @by_start.entries() { a.key == b.key or are_apart(a.value, b.value) }
   }
 
-pub fn SimulatedHeap.new() -> SimulatedHeap { SimulatedHeap { by_start: sorted.SortedMap.new() } }
+pub fn SimulatedHeap.new() -> SimulatedHeap {
+  claim every start: Int { result.at(start) is none }
+
+  SimulatedHeap { by_start: sorted.SortedMap.new() }
+}
 
 // The live block that starts at this address, if there is one.
-pub spec fn SimulatedHeap.at(self, start: Int) -> Block? { @by_start.value_of(start) }
+pub spec fn SimulatedHeap.at(self, start: Int) -> Block? {
+  claim if result is some(block) { block.start == start }
 
-// Placement is only tested, so each block that it proposes is checked here.
+  @by_start.value_of(start)
+}
+
 pub fn SimulatedHeap.add(edit self, block: Block) {
+  proved require every start: Int {
+    if @at(start) is some(live) { are_apart(live, block) }
+  }
+
   claim (old self).at(block.start) is none and @at(block.start) == block
   claim every other: Int { other == block.start or @at(other) == (old self).at(other) }
 
+  // No proved build can fail this check. It's for tests, which run before the proofs are mended.
   if not @is_free(block) { panic("a block was placed on a live one") }
   _ = @by_start.put(block.start, block)
 }
@@ -53,6 +68,7 @@ fn SimulatedHeap.is_free(self, block: Block) -> Bool {
 }
 
 pub fn SimulatedHeap.remove(edit self, start: Offset) -> Block {
+  proved require @at(start) is not none
   claim (old self).at(start) == result and @at(start) is none
   claim every other: Int { other == start or @at(other) == (old self).at(other) }
 

@@ -1,6 +1,7 @@
 // Applies a trace's allocations and frees to the simulated heap.
 import ./heap { Offset, SimulatedHeap, Snapshot }
 import ./placement { Allocator, Placement }
+import ./span { Span }
 import ./trace { Address, Trace }
 
 // Why a line of the trace changed nothing.
@@ -31,9 +32,15 @@ pub type Replay {
   claim every a, start_a in @starts {
     every b, start_b in @starts { a == b or start_a != start_b }
   }
+  // The allocator holds the space of the live blocks, and no other.
+  claim every span: Span {
+    @allocator.taken().has(span)
+      == (@heap.at(span.start) is some(block) and block.size == span.size)
+  }
 
 pub fn Replay.new(placement: Placement) -> Replay {
   claim every address: Address { not result.is_live(address) }
+  claim result.allocator.placement() == placement
 
   Replay { heap: SimulatedHeap.new(), allocator: Allocator.new(placement) }
 }
@@ -48,12 +55,18 @@ pub spec fn Replay.block_of(self, address: Address) -> heap.Block? {
 pub fn Replay.alloc(edit self, address: Address, size: u64) {
   claim if (old self).is_live(address) { fails and identical(self, old self) }
   claim if succeeds { @block_of(address) is some(block) and block.asked == size }
+  claim @allocator.placement() == old @allocator.placement()
+  claim if succeeds and @block_of(address) is some(block) { (old @allocator).is_next(block.span()) }
   claim every other: Address {
     other == address or @block_of(other) == (old self).block_of(other)
   }
 
   if @starts.has(address) { fail Refusal.still_live(address) }
   block = @allocator.place(size, @allocations + 1) else fail Refusal.no_room(size)
+  prove every start: Int {
+    if @heap.at(start) is some(live) { (old @allocator).taken().has(live.span()) }
+  }
+
   @heap.add(block)
   @starts[address] = block.start
   @allocations += 1
@@ -64,6 +77,8 @@ pub fn Replay.free(edit self, address: Address, line: Int) {
   claim fails == not (old self).is_live(address)
   claim not @is_live(address)
   claim if fails { identical(self, old self) }
+
+  claim @allocator.placement() == old @allocator.placement()
 
   // It takes out its own block, and nobody else's.
   claim if (old self).block_of(address) is some(block) { @heap.at(block.start) is none }
