@@ -32,6 +32,10 @@ pub type Replay {
   claim every a, start_a in @starts {
     every b, start_b in @starts { a == b or start_a != start_b }
   }
+  // Each block belongs to a live address.
+  claim every start: Offset {
+    @heap.at(start) is none or any address: Address { @starts.get(address) == start }
+  }
   // The allocator holds the space of the live blocks, and no other.
   claim every span: Span {
     @allocator.taken().has(span)
@@ -96,8 +100,13 @@ pub fn Replay.free(edit self, address: Address, line: Int) {
 }
 
 pub fn Replay.snapshot(self) -> Snapshot {
+  // It has the block of every live address, and no other block.
   claim every address: Address {
     if @block_of(address) is some(block) { result.blocks.has(block) }
+  }
+
+  claim every block in result.blocks {
+    any address: Address { @block_of(address) == block }
   }
 
   @heap.snapshot(@allocations)
