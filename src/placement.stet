@@ -3,7 +3,7 @@ import ./free_space { FreeSpace }
 import ./gaps { Fit }
 import ./heap { Block, Offset, capacity }
 import ./size_classes { SizeClasses, class_size }
-import ./span { Span }
+import ./span { Span, has_room }
 
 pub table Placement | title: Str {
   first_fit         | "first-fit"
@@ -32,6 +32,36 @@ pub spec fn Allocator.taken(self) -> SpecSet<Span> {
   }
 }
 
+// What a block takes up, for a request that isn't larger than the address space.
+pub spec fn Placement.block_size(self, asked: Offset) -> Int {
+  if self is :size_class { class_size(asked) } else { max(asked.ceil_div(16), 1) * 16 }
+}
+
+// First fit and best fit can use any free bytes. Size classes can't use another class's slabs.
+pub spec fn Allocator.has_room(self, request: u64) -> Bool {
+  asked = Offset.of(request) else return false
+  match self {
+    :by_fit(_, _) => has_room(@taken(), @placement().block_size(asked))
+    :by_class(classes) => classes.has_room(class_size(asked))
+  }
+}
+
+// What no placement can waste: the rounding of a request, and a slab at each end of the stretch.
+pub const max_slack = 48 * 1024
+
+pub proof fn free_stretch_is_room(allocator: Allocator, request: u64, free: Span) {
+  require free.is_free(allocator.taken()) and free.size >= request + max_slack
+  claim allocator.has_room(request)
+
+  size = allocator.placement().block_size(Int(request))
+  match allocator {
+    :by_fit(_, _) => {
+      prove Span { start: free.start, size }.is_free(allocator.taken())
+    }
+    :by_class(classes) => size_classes.free_stretch_is_room(classes, size, free)
+  }
+}
+
 // Where the placement's rule puts a block of this size.
 pub spec fn Allocator.is_next(self, block: Span) -> Bool {
   match self {
@@ -55,9 +85,11 @@ pub fn Allocator.new(placement: Placement) -> Allocator {
 // Returns none if the address space has no room for it.
 pub fn Allocator.place(edit self, request: u64, born: Size) -> Block? {
   claim @placement() == (old self).placement()
+  claim (result is not none) == (old self).has_room(request)
   claim if result is none { identical(self, old self) }
   claim if result is some(block) {
     block.asked == request
+      and block.size == @placement().block_size(block.asked)
       and block.born == born
       and block.span().is_free((old self).taken())
       and (old self).is_next(block.span())

@@ -1,6 +1,6 @@
 // Applies a trace's allocations and frees to the simulated heap.
 import ./heap { Offset, SimulatedHeap, Snapshot }
-import ./placement { Allocator, Placement }
+import ./placement { Allocator, Placement, max_slack }
 import ./span { Span }
 import ./trace { Address, Trace }
 
@@ -56,13 +56,50 @@ pub spec fn Replay.block_of(self, address: Address) -> heap.Block? {
   @heap.at(try @starts.get(address))
 }
 
+// No live block has a byte in it.
+pub spec fn Replay.is_free(self, span: Span) -> Bool {
+  every address: Address {
+    if @block_of(address) is some(block) { block.span().is_apart_from(span) }
+  }
+}
+
 pub fn Replay.alloc(edit self, address: Address, size: u64) {
-  claim if (old self).is_live(address) { fails and identical(self, old self) }
-  claim if succeeds { @block_of(address) is some(block) and block.asked == size }
+  // An alloc is refused just when its address is live or there's no room, and changes nothing.
+  claim if (old self).is_live(address) {
+    fails Refusal.still_live(_)
+  } else if (old @allocator).has_room(size) {
+    succeeds
+  } else {
+    fails Refusal.no_room(_)
+  }
+
+  claim if fails { identical(self, old self) }
+
+  // Whatever a placement means by room, it never turns down a request that plainly fits.
+  claim every free: Span {
+    if (old self).is_free(free) and free.size >= size + max_slack {
+      succeeds or (old self).is_live(address)
+    }
+  }
+
+  // The new block is on no live one, and has the size and the place that the placement gives it.
+  claim if succeeds {
+    @block_of(address) is some(block)
+      and (old self).is_free(block.span())
+      and block.asked == size
+      and block.size == @allocator.placement().block_size(block.asked)
+      and (old @allocator).is_next(block.span())
+  }
+
   claim @allocator.placement() == old @allocator.placement()
-  claim if succeeds and @block_of(address) is some(block) { (old @allocator).is_next(block.span()) }
   claim every other: Address {
     other == address or @block_of(other) == (old self).block_of(other)
+  }
+
+  prove every free: Span {
+    if @is_free(free) and free.size >= size + max_slack { @allocator.has_room(size) }
+  } by {
+    placement.free_stretch_is_room(@allocator, size, free)
   }
 
   if @starts.has(address) { fail Refusal.still_live(address) }

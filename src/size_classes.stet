@@ -10,12 +10,22 @@ import ./span { Span, has_room }
 
 // The classes go up by 16 to 128, and then by four steps to each doubling, as far as a page.
 pub fn class_size(asked: Offset) -> Offset {
-  claim result >= asked and result > 0
+  claim result >= asked and result > 0 and result % 16 == 0
+
+  // A small block wastes no more than 16 bytes or a quarter, and a large one less than a page.
+  claim if asked <= page_size { result <= page_size and result - asked <= max(16, asked / 4) }
+  claim if asked > page_size { result % page_size == 0 and result - asked < page_size }
 
   if asked > page_size { return asked.round_up(page_size) }
 
   var step = 16
-  while asked > 8 * step { step *= 2 }
+  while asked > 8 * step {
+    invariant step is 16 | 32 | 64 | 128 | 256 | 512
+    invariant step == 16 or asked > 4 * step
+
+    step *= 2
+  }
+
   max(asked, 1).round_up(step)
 }
 
@@ -72,6 +82,20 @@ pub spec fn SizeClasses.has_vacancy(self, class: Int) -> Bool {
 // A small block needs a vacant slot or room for a new slab, and a large one needs its pages.
 pub spec fn SizeClasses.has_room(self, class: Int) -> Bool {
   @has_vacancy(class) or has_room(@pages.taken, if class > page_size { class } else { slab_size })
+}
+
+// Every slab has a live block, so slabs can hold back only the two ends of a free stretch.
+pub proof fn free_stretch_is_room(classes: SizeClasses, class: Offset, free: Span) {
+  require class > 0 and free.is_free(classes.taken)
+  require free.size >= max(class, slab_size) + 2 * slab_size
+  claim classes.has_room(class)
+
+  middle = Span {
+    start: free.start + slab_size,
+    size: if class > page_size { class } else { slab_size },
+  }
+
+  prove middle.is_free(classes.pages.taken)
 }
 
 // It's the lowest vacant slot of its class. If there's none, it starts the first pages that fit.
