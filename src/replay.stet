@@ -1,4 +1,5 @@
 // Applies a trace's allocations and frees to the simulated heap.
+import sorted
 import ./heap { Offset, SimulatedHeap, Snapshot }
 import ./placement { Allocator, Placement, max_slack }
 import ./span { Span }
@@ -64,6 +65,13 @@ pub spec fn Replay.is_free(self, span: Span) -> Bool {
 }
 
 pub fn Replay.alloc(edit self, address: Address, size: u64) {
+  // All that can stop it is running out of stack, or a count that passes 2^48.
+  claim never panics except [
+    "deep recursion",
+    sorted.SortedMap.count_one_more,
+    too_many_allocations,
+  ]
+
   // An alloc is refused just when its address is live or there's no room, and changes nothing.
   claim if (old self).is_live(address) {
     fails Refusal.still_live(_)
@@ -103,17 +111,22 @@ pub fn Replay.alloc(edit self, address: Address, size: u64) {
   }
 
   if @starts.has(address) { fail Refusal.still_live(address) }
-  block = @allocator.place(size, @allocations + 1) else fail Refusal.no_room(size)
+  born = Size.of(@allocations + 1) else too_many_allocations()
+  block = @allocator.place(size, born) else fail Refusal.no_room(size)
   prove every start: Int {
     if @heap.at(start) is some(live) { (old @allocator).taken().has(live.span()) }
   }
 
   @heap.add(block)
   @starts[address] = block.start
-  @allocations += 1
+  @allocations = born
 }
 
+fn too_many_allocations() -> never { panic("no trace has 2^56 allocations") }
+
 pub fn Replay.free(edit self, address: Address, line: Int) {
+  claim never panics except ["deep recursion", sorted.SortedMap.count_one_more]
+
   // A free is refused just when its address isn't live, as after an earlier free of it.
   claim fails == not (old self).is_live(address)
   claim not @is_live(address)
