@@ -11,6 +11,17 @@ pub spec fn covers(block: Block, position: Int, scale: BytesPerPixel) -> Bool {
   block.start < (position + 1) * scale and position * scale < block.start + block.size
 }
 
+// How many of the block's bytes are at this position.
+pub spec fn bytes_at(block: Block, position: Int, scale: BytesPerPixel) -> Int {
+  claim result >= 0 and (result > 0) == covers(block, position, scale)
+
+  max(min(block.end(), (position + 1) * scale) - max(block.start, position * scale), 0)
+}
+
+pub spec fn live_bytes_at(blocks: [Block], position: Int, scale: BytesPerPixel) -> Int {
+  blocks.sum(block => bytes_at(block, position, scale))
+}
+
 // The cell is lit just if one of these blocks covers its position, and then shows the oldest such.
 pub spec fn shows(cell: Cell, blocks: [Block], position: Int, scale: BytesPerPixel) -> Bool {
   cell.live_bytes >= 0
@@ -25,12 +36,30 @@ pub fn cells_of(snapshot: Snapshot, positions: Size, scale: BytesPerPixel) -> Li
   require snapshot.top().ceil_div(scale) <= positions
   claim result.size == positions
   claim every position, cell in result { shows(cell, snapshot.blocks, position, scale) }
+  claim every position, cell in result {
+    cell.live_bytes == live_bytes_at(snapshot.blocks, position, scale)
+  }
+
+  // No byte is counted twice, so a pixel is never more than full.
+  claim every cell in result { cell.live_bytes <= scale }
+  claim never panics
 
   var cells = List.filled(positions, Cell {})
   for done, block in snapshot.blocks {
     // The cells are right for the blocks that have been added so far.
     invariant every position, cell in cells {
       shows(cell, snapshot.blocks[..done], position, scale)
+    }
+
+    invariant every position, cell in cells {
+      cell.live_bytes == live_bytes_at(snapshot.blocks[..done], position, scale)
+    }
+
+    // A cell's live bytes are all below the end of the last block.
+    invariant every position, cell in cells {
+      cell.live_bytes <= scale
+        and (cell.live_bytes == 0
+          or (done > 0 and position * scale + cell.live_bytes <= snapshot.blocks[done - 1].end()))
     }
 
     add_block(edit cells, block, scale)
@@ -40,10 +69,13 @@ pub fn cells_of(snapshot: Snapshot, positions: Size, scale: BytesPerPixel) -> Li
 }
 
 fn add_block(edit cells: [Cell], block: Block, scale: BytesPerPixel) {
+  proved require block.end() <= cells.size * scale
+  proved require every cell in cells { 0 <= cell.live_bytes <= scale }
+  claim never panics
   claim every position, cell in cells {
     before = (old cells)[position]
     if covers(block, position, scale) {
-      cell.live_bytes > before.live_bytes
+      cell.live_bytes == before.live_bytes + bytes_at(block, position, scale)
         and cell.oldest
           == if before.live_bytes == 0 { block.born } else { min(before.oldest, block.born) }
     } else {
@@ -55,5 +87,25 @@ fn add_block(edit cells: [Cell], block: Block, scale: BytesPerPixel) {
     edit cell = cells[position]
     if cell.live_bytes == 0 or block.born < cell.oldest { cell.oldest = block.born }
     cell.live_bytes += min(block.end(), (position + 1) * scale) - max(block.start, position * scale)
+  }
+}
+
+// `bytes_at` is worked out as the code does it, so this checks it against a count of each byte.
+pub proof fn bytes_at_counts_bytes(block: Block, position: Size, scale: BytesPerPixel) {
+  claim bytes_at(block, position, scale)
+    == range_list(block.start, block.end()).count(byte => byte / scale == position)
+
+  bytes_between(block.start, block.end(), position, scale)
+}
+
+proof fn bytes_between(from: Offset, to: Offset, position: Size, scale: BytesPerPixel) {
+  require from <= to
+  decreases to
+  claim range_list(from, to).count(byte => byte / scale == position)
+    == max(min(to, (position + 1) * scale) - max(from, position * scale), 0)
+
+  if from < to {
+    bytes_between(from, to - 1, position, scale)
+    prove ((to - 1) / scale == position) == (position * scale <= to - 1 < (position + 1) * scale)
   }
 }
