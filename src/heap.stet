@@ -78,8 +78,13 @@ pub fn SimulatedHeap.remove(edit self, start: Offset) -> Block {
 // The live blocks at one moment, when `now` allocations have been made.
 pub type Snapshot { pub readonly blocks: List<Block>, pub readonly now: Size }
   claim are_in_order(@blocks)
+  claim every block in @blocks { block.born <= @now }
 
 pub fn SimulatedHeap.snapshot(self, now: Size) -> Snapshot {
+  proved require every start: Int {
+    if @at(start) is some(block) { block.born <= now }
+  }
+
   claim result.now == now
   claim every block in result.blocks { @at(block.start) == block }
   claim every start: Int {
@@ -100,3 +105,7 @@ pub fn Snapshot.top(self) -> Offset {
 
 // A block's age is the number of allocations that have been made since its own.
 pub fn Snapshot.age(self, born: Size) -> Size { @now - born }
+
+pub spec fn Snapshot.has_none_older_than(self, age: Int) -> Bool {
+  every block in @blocks { @now - block.born <= age }
+}

@@ -37,6 +37,9 @@ pub type Replay {
   claim every start: Offset {
     @heap.at(start) is none or any address: Address { @starts.get(address) == start }
   }
+  claim every start: Int {
+    if @heap.at(start) is some(block) { block.born <= @allocations }
+  }
   // The allocator holds the space of the live blocks, and no other.
   claim every span: Span {
     @allocator.taken().has(span)
@@ -82,6 +85,11 @@ pub fn Replay.alloc(edit self, address: Address, size: u64) {
   }
 
   claim if fails { identical(self, old self) }
+
+  // Each allocation ages the other blocks by one.
+  claim if succeeds {
+    @allocations == old @allocations + 1 and @block_of(address)?.born == @allocations
+  }
 
   // Whatever a placement means by room, it never turns down a request that plainly fits.
   claim every free: Span {
@@ -132,7 +140,7 @@ pub fn Replay.free(edit self, address: Address, line: Int) {
   claim not @is_live(address)
   claim if fails { identical(self, old self) }
 
-  claim @allocator.placement() == old @allocator.placement()
+  claim @allocator.placement() == old @allocator.placement() and @allocations == old @allocations
 
   // It takes out its own block, and nobody else's.
   claim if (old self).block_of(address) is some(block) { @heap.at(block.start) is none }
@@ -150,6 +158,8 @@ pub fn Replay.free(edit self, address: Address, line: Int) {
 }
 
 pub fn Replay.snapshot(self) -> Snapshot {
+  claim result.now == @allocations
+
   // It has the block of every live address, and no other block.
   claim every address: Address {
     if @block_of(address) is some(block) { result.blocks.has(block) }

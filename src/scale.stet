@@ -13,11 +13,23 @@ pub data Extent { top: Offset = 0, max_age: Size = 0 }
 pub fn Extent.include(edit self, snapshot: Snapshot) {
   claim @top == max(old @top, snapshot.top())
 
+  // No block is older than the greatest age, and that's the age of a block that was seen.
+  claim @max_age >= old @max_age and snapshot.has_none_older_than(@max_age)
+  claim @max_age == old @max_age
+    or any block in snapshot.blocks { snapshot.now - block.born == @max_age }
+  claim never panics
+
   @top = max(@top, snapshot.top())
   for block in snapshot.blocks { @max_age = max(@max_age, snapshot.age(block.born)) }
 }
 
 pub data Scale { order: Order, bytes_per_pixel: BytesPerPixel, max_age: Size }
+
+// A picture at this scale has a pixel for each of the heap's bytes, and a color for each age.
+pub spec fn Scale.can_show(self, snapshot: Snapshot) -> Bool {
+  snapshot.top() <= hilbert.length(@order) * @bytes_per_pixel
+    and snapshot.has_none_older_than(@max_age)
+}
 
 // The picture can't hold a heap with this top, at the bytes per pixel that were asked for.
 pub data DoesNotFit { top: Offset, order: Order }
@@ -29,6 +41,7 @@ pub fn choose(extent: Extent, order: Order?, bytes_per_pixel: BytesPerPixel?) ->
     extent.top <= hilbert.length(result.order) * result.bytes_per_pixel
   }
 
+  claim if succeeds { result.max_age == extent.max_age }
   claim if succeeds and order is some(asked) { result.order == asked }
   claim if succeeds and bytes_per_pixel is some(asked) { result.bytes_per_pixel == asked }
   claim fails
