@@ -1,10 +1,10 @@
 // Works out which curve positions the live blocks cover.
-import ./heap { Block, Offset, Snapshot, capacity }
+import ./heap { Allocations, Block, Offset, Snapshot, capacity }
 
 pub type BytesPerPixel = Int where 1 <= it <= capacity
 
 // What one curve position shows. `oldest` is when its oldest block was born, if it has any bytes.
-pub data Cell { live_bytes: Int = 0, oldest: Size = 0 }
+pub data Cell { live_bytes: Int = 0, oldest: Allocations = 0 }
 
 // Position n stands for the bytes from n * scale up to (n + 1) * scale.
 pub spec fn covers(block: Block, position: Int, scale: BytesPerPixel) -> Bool {

@@ -7,9 +7,12 @@ pub const capacity = 1 << 60
 
 pub type Offset = Int where 0 <= it <= capacity
 
+// A number of allocations, which is how time is told. A trace is a List, so it can't have more.
+pub type Allocations = Int where 0 <= it <= 1 << 48
+
 // `size` is what the block takes up, and `asked` is what the trace asked for. `born` is the
 // block's number among all allocations, from 1.
-pub data Block { start: Offset, size: Offset, asked: Offset, born: Size }
+pub data Block { start: Offset, size: Offset, asked: Offset, born: Allocations }
   where size > 0 and asked <= size and start + size <= capacity
 
 pub fn Block.end(self) -> Offset { @start + @size }
@@ -76,11 +79,11 @@ pub fn SimulatedHeap.remove(edit self, start: Offset) -> Block {
 }
 
 // The live blocks at one moment, when `now` allocations have been made.
-pub type Snapshot { pub readonly blocks: List<Block>, pub readonly now: Size }
+pub type Snapshot { pub readonly blocks: List<Block>, pub readonly now: Allocations }
   claim are_in_order(@blocks)
   claim every block in @blocks { block.born <= @now }
 
-pub fn SimulatedHeap.snapshot(self, now: Size) -> Snapshot {
+pub fn SimulatedHeap.snapshot(self, now: Allocations) -> Snapshot {
   proved require every start: Int {
     if @at(start) is some(block) { block.born <= now }
   }
@@ -104,7 +107,7 @@ pub fn Snapshot.top(self) -> Offset {
 }
 
 // A block's age is the number of allocations that have been made since its own.
-pub fn Snapshot.age(self, born: Size) -> Size { @now - born }
+pub fn Snapshot.age(self, born: Allocations) -> Allocations { @now - born }
 
 pub spec fn Snapshot.has_none_older_than(self, age: Int) -> Bool {
   every block in @blocks { @now - block.born <= age }

@@ -1,5 +1,6 @@
 // The colors of a picture.
 import shading { Rgb, srgb }
+import ./heap { Allocations }
 
 pub const max_age_step = 63
 pub const full = 3
@@ -12,12 +13,26 @@ pub type Fill = Int where 0 <= it <= full
 
 pub type Shade = above_top | gap | live(AgeStep, Fill)
 
+// The step is the square root of the age's share of the greatest, scaled up and rounded down.
+pub spec fn is_step_of(step: AgeStep, age: Int, max_age: Int) -> Bool {
+  if age == 0 { return step == 0 }
+  step * step * max_age <= age * max_age_step * max_age_step < (step + 1) * (step + 1) * max_age
+}
+
 // Going by the square root tells young blocks apart, and doesn't lump the old ones together as a
 // logarithm would.
-pub fn age_step(age: Size, max_age: Size) -> AgeStep {
+pub fn age_step(age: Allocations, max_age: Allocations) -> AgeStep {
   require age <= max_age
+  claim is_step_of(result, age, max_age)
 
   if age == 0 { 0 } else { (age * max_age_step * max_age_step / max_age).isqrt() }
+}
+
+// An older block never looks younger, and the oldest has the last color.
+pub proof fn steps_follow_age(younger: Allocations, older: Allocations, max_age: Allocations) {
+  require younger <= older <= max_age
+  claim age_step(younger, max_age) <= age_step(older, max_age)
+  claim max_age == 0 or age_step(max_age, max_age) == max_age_step
 }
 
 // From cold to hot, since it's the old blocks that pin a heap.

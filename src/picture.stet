@@ -1,8 +1,8 @@
 // Lays a checkpoint's heap along the curve.
-import ./coverage { Cell, cells_of, covers }
-import ./heap { Snapshot }
+import ./coverage { Cell, cells_of, covers, live_bytes_at }
+import ./heap { Block, Snapshot }
 import ./hilbert { Pixel, position_of }
-import ./palette { Shade, age_step, full }
+import ./palette { Shade, age_step, full, is_step_of }
 import ./scale { Scale }
 
 // The rows go from the top down, so a pixel's shade is `rows[y][x]`.
@@ -10,6 +10,28 @@ pub data Picture { rows: List<List<Shade>> }
 
 spec fn is_covered(snapshot: Snapshot, scale: Scale, position: Int) -> Bool {
   any block in snapshot.blocks { covers(block, position, scale.bytes_per_pixel) }
+}
+
+spec fn is_oldest_at(block: Block, snapshot: Snapshot, scale: Scale, position: Int) -> Bool {
+  covers(block, position, scale.bytes_per_pixel) and every other in snapshot.blocks {
+    if covers(other, position, scale.bytes_per_pixel) { block.born <= other.born }
+  }
+}
+
+// A lit pixel has its oldest block's age, and the number of whole thirds of it that are live.
+spec fn is_shade_at(shade: Shade, snapshot: Snapshot, scale: Scale, position: Int) -> Bool {
+  is_below_top = position * scale.bytes_per_pixel < snapshot.top()
+  match shade {
+    :above_top => not is_below_top
+    :gap => is_below_top and not is_covered(snapshot, scale, position)
+    :live(step, fill) => fill
+        == 3 * live_bytes_at(snapshot.blocks, position, scale.bytes_per_pixel)
+          / scale.bytes_per_pixel
+      and any block in snapshot.blocks {
+        is_oldest_at(block, snapshot, scale, position)
+          and is_step_of(step, snapshot.now - block.born, scale.max_age)
+      }
+  }
 }
 
 pub fn paint(snapshot: Snapshot, scale: Scale) -> Picture {
@@ -24,6 +46,12 @@ pub fn paint(snapshot: Snapshot, scale: Scale) -> Picture {
     }
   }
 
+  claim every y in 0..side {
+    every x in 0..side {
+      is_shade_at(result.rows[y][x], snapshot, scale, position_of(scale.order, Pixel { x, y }))
+    }
+  }
+
   cells = cells_of(snapshot, hilbert.length(scale.order), scale.bytes_per_pixel)
   in_heap = snapshot.top().ceil_div(scale.bytes_per_pixel)
 
@@ -35,7 +63,14 @@ pub fn paint(snapshot: Snapshot, scale: Scale) -> Picture {
   rows = List.filled_by(hilbert.side(scale.order), y => {
     List.filled_by(hilbert.side(scale.order), x => {
       position = position_of(scale.order, Pixel { x, y })
-      if position < in_heap { shade_of(cells[position], snapshot, scale) } else { :above_top }
+      shade: Shade = if position < in_heap {
+        shade_of(cells[position], snapshot, scale)
+      } else {
+        :above_top
+      }
+
+      prove is_shade_at(shade, snapshot, scale, position)
+      shade
     })
   })
 

@@ -1,7 +1,7 @@
 // Chooses each block's size and place.
 import ./free_space { FreeSpace }
 import ./gaps { Fit }
-import ./heap { Block, Offset, capacity }
+import ./heap { Allocations, Block, Offset, capacity }
 import ./size_classes { SizeClasses, class_size }
 import ./span { Span, has_room }
 
@@ -83,7 +83,7 @@ pub fn Allocator.new(placement: Placement) -> Allocator {
 }
 
 // Returns none if the address space has no room for it.
-pub fn Allocator.place(edit self, request: u64, born: Size) -> Block? {
+pub fn Allocator.place(edit self, request: u64, born: Allocations) -> Block? {
   claim @placement() == (old self).placement()
   claim (result is not none) == (old self).has_room(request)
   claim if result is none { identical(self, old self) }

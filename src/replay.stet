@@ -1,6 +1,6 @@
 // Applies a trace's allocations and frees to the simulated heap.
 import sorted
-import ./heap { Offset, SimulatedHeap, Snapshot }
+import ./heap { Allocations, Offset, SimulatedHeap, Snapshot }
 import ./placement { Allocator, Placement, max_slack }
 import ./span { Span }
 import ./trace { Address, Trace }
@@ -26,7 +26,7 @@ pub type Replay {
   allocator: Allocator,
   starts: Map<Address, Offset> = Map(),  // where each live address's block is
   freed_on: Map<Address, Int> = Map(),   // the last line that freed each address
-  allocations: Size = 0,
+  allocations: Allocations = 0,
 }
   // Each live address has a block of its own.
   claim every _, start in @starts { @heap.at(start) is not none }
@@ -119,7 +119,7 @@ pub fn Replay.alloc(edit self, address: Address, size: u64) {
   }
 
   if @starts.has(address) { fail Refusal.still_live(address) }
-  born = Size.of(@allocations + 1) else too_many_allocations()
+  born = Allocations.of(@allocations + 1) else too_many_allocations()
   block = @allocator.place(size, born) else fail Refusal.no_room(size)
   prove every start: Int {
     if @heap.at(start) is some(live) { (old @allocator).taken().has(live.span()) }
@@ -130,7 +130,7 @@ pub fn Replay.alloc(edit self, address: Address, size: u64) {
   @allocations = born
 }
 
-fn too_many_allocations() -> never { panic("no trace has 2^56 allocations") }
+fn too_many_allocations() -> never { panic("no trace has over 2^48 allocations") }
 
 pub fn Replay.free(edit self, address: Address, line: Int) {
   claim never panics except ["deep recursion", sorted.SortedMap.count_one_more]

@@ -91,7 +91,12 @@ fn model_place(placement: Placement, live: [Placed], asked: Int) -> (Int, Int, I
 }
 
 // Takes each step in both the replay and the model.
-type Comparison { placement: Placement, replay: Replay, live: List<Placed> = [], born: Size = 0 }
+type Comparison {
+  placement: Placement,
+  replay: Replay,
+  live: List<Placed> = [],
+  born: Allocations = 0,
+}
 
 fn Comparison.new(placement: Placement) -> Comparison {
   Comparison { placement, replay: Replay.new(placement) }

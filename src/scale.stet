@@ -1,6 +1,6 @@
 // Chooses one scale for all of a run's pictures, so that they can be compared.
 import ./coverage { BytesPerPixel }
-import ./heap { Offset, Snapshot }
+import ./heap { Allocations, Offset, Snapshot }
 import ./hilbert { Order, max_order }
 import ./placement { alignment }
 
@@ -8,7 +8,7 @@ import ./placement { alignment }
 const max_default_order = 9
 
 // The highest top and the greatest age at any checkpoint.
-pub data Extent { top: Offset = 0, max_age: Size = 0 }
+pub data Extent { top: Offset = 0, max_age: Allocations = 0 }
 
 pub fn Extent.include(edit self, snapshot: Snapshot) {
   claim @top == max(old @top, snapshot.top())
@@ -23,7 +23,7 @@ pub fn Extent.include(edit self, snapshot: Snapshot) {
   for block in snapshot.blocks { @max_age = max(@max_age, snapshot.age(block.born)) }
 }
 
-pub data Scale { order: Order, bytes_per_pixel: BytesPerPixel, max_age: Size }
+pub data Scale { order: Order, bytes_per_pixel: BytesPerPixel, max_age: Allocations }
 
 // A picture at this scale has a pixel for each of the heap's bytes, and a color for each age.
 pub spec fn Scale.can_show(self, snapshot: Snapshot) -> Bool {
