@@ -7,7 +7,7 @@ import ./hilbert { Order }
 import ./picture
 import ./placement { Placement }
 import ./ppm
-import ./replay { Checkpoint }
+import ./replay { Checkpoint, Replay, replayed, snapshot_at }
 import ./report
 import ./scale { Extent, Scale }
 import ./svg
@@ -64,16 +64,10 @@ fn read_trace(path: Path?) -> Trace {
 
 fn complain(message: Str) { io.print_error("heapmap: {message}") }
 
-// Replays the trace in silence, to see how much the pictures have to hold.
 fn choose_scale(trace: Trace, options: Options) -> Scale {
-  var extent = Extent {}
-  replay.run(
-    trace,
-    options.placement,
-    (_, _) => {},
-    checkpoint => extent.include(checkpoint.snapshot),
-  )
+  claim if succeeds { result.can_show_all(trace, options.placement) }
 
+  extent = Extent.of(trace, options.placement)
   order = if options.side is some(side) { order_of(side) } else { none }
   scale.choose(extent, order, options.bytes_per_pixel) catch e {
     side = hilbert.side(e.order)
@@ -86,6 +80,8 @@ fn choose_scale(trace: Trace, options: Options) -> Scale {
 }
 
 fn draw(checkpoint: Checkpoint, chosen: Scale, options: Options) -> List<u8> {
+  proved require chosen.can_show(checkpoint.snapshot)
+
   painted = picture.paint(checkpoint.snapshot, chosen)
   match options.format {
     :ppm => ppm.encode(painted)
@@ -103,6 +99,8 @@ fn draw(checkpoint: Checkpoint, chosen: Scale, options: Options) -> List<u8> {
 }
 
 fn save_picture(checkpoint: Checkpoint, chosen: Scale, folder: Path, options: Options) {
+  proved require chosen.can_show(checkpoint.snapshot)
+
   path: Path =
     "{folder}/{options.placement.title}-{checkpoint.number.zero_pad(4)}.{options.format.name}"
   if options.trace.path() is some(input) and io.is_same_file(input, path) {
@@ -112,31 +110,42 @@ fn save_picture(checkpoint: Checkpoint, chosen: Scale, folder: Path, options: Op
   io.save(path, draw(checkpoint, chosen, options), durable: false)
 }
 
+// Replays the trace again, and shows each checkpoint. Returns the exit code.
+fn show_checkpoints(trace: Trace, chosen: Scale, folder: Path, options: Options) -> u8 {
+  proved require chosen.can_show_all(trace, options.placement)
+
+  var replay = Replay.new(options.placement), number = 0, exit_code: u8 = 0
+  for at, step in trace.steps {
+    invariant identical(replayed(trace, options.placement, at), replay)
+
+    replay.apply(step) catch refusal {
+      complain("line {step.line}: {refusal.message()}")
+      exit_code = exit_refused_lines
+    }
+
+    if step.event is :checkpoint(label) {
+      number += 1
+      checkpoint = Checkpoint { number, label, snapshot: replay.snapshot() }
+      prove identical(snapshot_at(trace, options.placement, at), checkpoint.snapshot)
+      save_picture(checkpoint, chosen, folder, options)
+      io.write_stdout(report.row(checkpoint))
+    }
+  }
+
+  exit_code
+}
+
 fn run(options: Options) -> u8 {
   trace = read_trace(options.trace.path())
   chosen = choose_scale(trace, options)
   folder: Path = if options.out is some(out) { out.path() } else { "maps" }
-  var exit_code: u8 = 0
   {
     io.make_folders(folder)
     io.write_stdout(report.header(options.placement, chosen))
-    replay.run(
-      trace,
-      options.placement,
-      (line, refusal) => {
-        complain("line {line}: {refusal.message()}")
-        exit_code = exit_refused_lines
-      },
-      checkpoint => {
-        save_picture(checkpoint, chosen, folder, options)
-        io.write_stdout(report.row(checkpoint))
-      },
-    )
+    show_checkpoints(trace, chosen, folder, options)
   } catch io.Error(e) {
     fail Failure { exit_code: exit_output_lost, message: "{e}" }
   }
-
-  exit_code
 }
 
 fn main() -> u8 {

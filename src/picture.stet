@@ -35,6 +35,9 @@ spec fn is_shade_at(shade: Shade, snapshot: Snapshot, scale: Scale, position: In
 }
 
 pub fn paint(snapshot: Snapshot, scale: Scale) -> Picture {
+  proved require scale.can_show(snapshot)
+  claim never panics
+
   spec side = hilbert.side(scale.order)
   claim result.rows.size == side and every row in result.rows { row.size == side }
 

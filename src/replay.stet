@@ -1,9 +1,11 @@
 // Applies a trace's allocations and frees to the simulated heap.
+part proofs/replay
+
 import sorted
 import ./heap { Allocations, Offset, SimulatedHeap, Snapshot }
 import ./placement { Allocator, Placement, max_slack }
 import ./span { Span }
-import ./trace { Address, Trace }
+import ./trace { Address, Step, Trace }
 
 // Why a line of the trace changed nothing.
 pub type Refusal =
@@ -172,25 +174,30 @@ pub fn Replay.snapshot(self) -> Snapshot {
   @heap.snapshot(@allocations)
 }
 
-// Checkpoints are numbered from 1.
-pub data Checkpoint { number: Int, label: Text, snapshot: Snapshot }
-
-// Replays a whole trace. `on_refusal` is given the number of the line that was refused.
-pub fn run<E>(
-  trace: Trace,
-  placement: Placement,
-  on_refusal: fn(Int, Refusal),
-  on_checkpoint: fn(Checkpoint) fails E,
-) {
-  var replay = Replay.new(placement), number = 0
-  for step in trace.steps {
-    match step.event {
-      :alloc(address, size) => replay.alloc(address, size) catch e { on_refusal(step.line, e) }
-      :free(address) => replay.free(address, step.line) catch e { on_refusal(step.line, e) }
-      :checkpoint(label) => {
-        number += 1
-        on_checkpoint(Checkpoint { number, label, snapshot: replay.snapshot() })
-      }
-    }
+// A checkpoint changes nothing.
+pub fn Replay.apply(edit self, step: Step) {
+  match step.event {
+    :alloc(address, size) => @alloc(address, size)
+    :free(address) => @free(address, step.line)
+    :checkpoint(_) => {}
   }
 }
+
+// The replay after the trace's first `count` steps.
+pub spec fn replayed(trace: Trace, placement: Placement, count: Int) -> Replay? {
+  if count <= 0 { return started(placement) }
+  (try replayed(trace, placement, count - 1)).after(try trace.steps.get(count - 1))
+}
+
+// The snapshot that this step takes, if it's a checkpoint.
+pub spec fn snapshot_at(trace: Trace, placement: Placement, at: Int) -> Snapshot? {
+  if (try trace.steps.get(at)).event is not :checkpoint(_) { return none }
+  (try replayed(trace, placement, at + 1)).snapshot_now()
+}
+
+pub spec fn is_checkpoint_of(snapshot: Snapshot, trace: Trace, placement: Placement) -> Bool {
+  any at in 0..trace.steps.size { identical(snapshot_at(trace, placement, at), snapshot) }
+}
+
+// Checkpoints are numbered from 1.
+pub data Checkpoint { number: Int, label: Text, snapshot: Snapshot }

@@ -2,7 +2,9 @@
 import ./coverage { BytesPerPixel }
 import ./heap { Allocations, Offset, Snapshot }
 import ./hilbert { Order, max_order }
-import ./placement { alignment }
+import ./placement { Placement, alignment }
+import ./replay { Replay, is_checkpoint_of, replayed, snapshot_at }
+import ./trace { Trace }
 
 // Unless it's asked to, a picture grows no larger than 512 by 512.
 const max_default_order = 9
@@ -23,12 +25,53 @@ pub fn Extent.include(edit self, snapshot: Snapshot) {
   for block in snapshot.blocks { @max_age = max(@max_age, snapshot.age(block.born)) }
 }
 
+pub spec fn Extent.holds(self, snapshot: Snapshot) -> Bool {
+  snapshot.top() <= @top and snapshot.has_none_older_than(@max_age)
+}
+
+// Replays the trace in silence, to see how much the pictures have to hold.
+pub fn Extent.of(trace: Trace, placement: Placement) -> Extent {
+  claim every snapshot: Snapshot {
+    if is_checkpoint_of(snapshot, trace, placement) { result.holds(snapshot) }
+  }
+
+  // It's no larger than it has to be, so the reddest color is some block's.
+  claim result.max_age == 0 or any snapshot: Snapshot {
+    is_checkpoint_of(snapshot, trace, placement)
+      and not snapshot.has_none_older_than(result.max_age - 1)
+  }
+
+  var replay = Replay.new(placement), extent = Extent {}
+  for at, step in trace.steps {
+    invariant identical(replayed(trace, placement, at), replay)
+    invariant every earlier in 0..at {
+      if snapshot_at(trace, placement, earlier) is some(snapshot) { extent.holds(snapshot) }
+    }
+
+    invariant extent.max_age == 0 or any earlier in 0..at {
+      snapshot_at(trace, placement, earlier) is some(snapshot)
+        and not snapshot.has_none_older_than(extent.max_age - 1)
+    }
+
+    replay.apply(step) catch _ {}  // The replay that draws the pictures reports each refusal.
+    if step.event is :checkpoint(_) { extent.include(replay.snapshot()) }
+  }
+
+  extent
+}
+
 pub data Scale { order: Order, bytes_per_pixel: BytesPerPixel, max_age: Allocations }
 
 // A picture at this scale has a pixel for each of the heap's bytes, and a color for each age.
 pub spec fn Scale.can_show(self, snapshot: Snapshot) -> Bool {
   snapshot.top() <= hilbert.length(@order) * @bytes_per_pixel
     and snapshot.has_none_older_than(@max_age)
+}
+
+pub spec fn Scale.can_show_all(self, trace: Trace, placement: Placement) -> Bool {
+  every snapshot: Snapshot {
+    if is_checkpoint_of(snapshot, trace, placement) { @can_show(snapshot) }
+  }
 }
 
 // The picture can't hold a heap with this top, at the bytes per pixel that were asked for.
