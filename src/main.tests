@@ -1,5 +1,9 @@
 // These tests run the real main on a simulated machine.
+import random
 import server/scenarios { CommandResult, read_file, read_file_bytes, run_command, write_file }
+import ./heap { Block }
+import ./model { Placed, model_place }
+import ./palette { Shade }
 
 const sample = """
   # Two holes, of 64 and 32 bytes, and then a request that fits either.
@@ -155,5 +159,125 @@ test "the pictures are SVG unless PPM is asked for, and a label can't add markup
     page = read_file("maps/first-fit-0001.svg") else panic("it wasn't saved")
     expect page.contains(">Checkpoint 1: &lt;script&gt;&amp;<")
     expect page.contains(">first-fit, 16 by 16 pixels of 16 bytes<")
+  })
+}
+
+// The heap at a checkpoint, with the age of each byte's block, or none for a free byte.
+data Seen { ages: List<Int?>, live: Int }
+
+fn seen_now(live: [Placed], allocations: Int) -> Seen {
+  var ages = List<Int?>()
+  for block in live.map(each => each.block).sorted_by(block => block.start) {
+    ages.grow_to(block.start, none)
+    ages.grow_by(block.size, allocations - block.born)
+  }
+
+  Seen { ages, live: live.sum(each => each.block.asked) }
+}
+
+fn Seen.row(self, number: Int) -> Text {
+  runs = @ages.chunks_by(age => age is none).filter(run => run[0] is none).map(run => run.size)
+  (top, padding) = (@ages.size, @ages.count(age => age is not none) - @live)
+  "{number} {top} {@live} {top - @live} {padding} {runs.size} {runs.max() else 0}"
+}
+
+// The curve as it's usually published, from the smallest squares up.
+fn textbook_pixel(side: Int, position: Int) -> (Int, Int) {
+  var x = 0, y = 0, rest = position, size = 1
+  while size < side {
+    right = rest / 2 % 2
+    down = (rest + right) % 2
+    if down == 0 {
+      (x, y) = if right == 1 { (size - 1 - y, size - 1 - x) } else { (y, x) }
+    }
+
+    (x, y, rest, size) = (x + size * right, y + size * down, rest / 4, size * 2)
+  }
+
+  (x, y)
+}
+
+fn Seen.picture(self, side: Int, bytes_per_pixel: Int, max_age: Int) -> List<u8> {
+  var shades = List.filled(side * side, Shade.above_top)
+  for position, bytes in @ages.chunks(bytes_per_pixel) {
+    (x, y) = textbook_pixel(side, position)
+    ages = bytes.filter_map(age => age)
+    shades[y * side + x] = if ages.max() is some(oldest) {
+      var step = 0
+      while oldest > 0 and (step + 1) * (step + 1) * max_age <= 63 * 63 * oldest { step += 1 }
+      :live(step, 3 * ages.size / bytes_per_pixel)
+    } else {
+      :gap
+    }
+  }
+
+  concat(["P6\n{side} {side}\n255\n", shades.flat_map(shade => copy shade.bytes()[..])])
+}
+
+// A random trace, and what the model makes of it.
+data Expected { lines: List<Text> = [], messages: List<Text> = [], checkpoints: List<Seen> = [] }
+
+fn random_run(edit rng: random.Rng, placement: Placement) -> Expected {
+  var expected = Expected {}, live = List<Placed>(), freed_on = Map<u64, Int>(), born = 0
+  largest = [40, 300, 5000][rng.below(3)]
+  for line in 1..=60 {
+    address = u64(rng.below(10))
+    found = live.find_where(each => each.address == address)
+    prefix = "heapmap: line {line}:"
+    kind = rng.below(10)
+    if line % 20 == 0 {
+      expected.lines.push("checkpoint")
+      expected.checkpoints.push(seen_now(live, born))
+    } else if kind == 0 {
+      expected.lines.push(["", "# a comment"][rng.below(2)])
+    } else if kind <= 4 {
+      expected.lines.push("free {address}")
+      if found is some(at) {
+        _ = live.remove(at)
+        freed_on[address] = line
+      } else if freed_on.get(address) is some(earlier) {
+        expected.messages.push("{prefix} double free of 0x{address}, which line {earlier} freed")
+      } else {
+        expected.messages.push("{prefix} free of 0x{address}, which isn't live")
+      }
+    } else {
+      asked = rng.below(largest)
+      expected.lines.push("alloc {address} {asked}")
+      if found is none {
+        born += 1
+        (start, size, slab) = model_place(placement, live, asked)
+        live.push(Placed { address, block: Block { start, size, asked, born }, slab })
+      } else {
+        expected.messages.push("{prefix} alloc at 0x{address}, which is still live")
+      }
+    }
+  }
+
+  expected
+}
+
+test "the figures, messages and pictures are those found a byte at a time" (
+  placement: Placement,
+  seed: u64,
+) with scenarios {
+  var rng = random.new(seed)
+  expected = random_run(edit rng, placement)
+  top = expected.checkpoints.map(seen => seen.ages.size).max() else 0
+  max_age = expected.checkpoints.flat_map(seen => seen.ages.filter_map(age => age)).max() else 0
+  side = 1 << rng.below(6)
+  bytes_per_pixel = max(top.ceil_div(side * side), 1) + rng.below(3)
+  with_tool(() => {
+    result = run_command(
+      "- -p {placement.title} -f ppm --side {side} --bytes-per-pixel {bytes_per_pixel}",
+      input: expected.lines.join("\n"),
+    )
+    expect result.stderr == expected.messages.map(message => "{message}\n").join("")
+    expect result.exit_code == if expected.messages.is_empty() { 0 } else { 1 }
+    expect rows(result).size == 3
+    for at, seen in expected.checkpoints {
+      expect rows(result)[at] == seen.row(at + 1)
+      expect read_file_bytes("maps/{placement.title}-000{at + 1}.ppm")
+        == seen.picture(side, bytes_per_pixel, max_age)
+    }
   })
 }
