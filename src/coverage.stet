@@ -51,6 +51,7 @@ pub fn cells_of(snapshot: Snapshot, positions: Size, scale: BytesPerPixel) -> Li
       shows(cell, snapshot.blocks[..done], position, scale)
     }
 
+    // So are their counts.
     invariant every position, cell in cells {
       cell.live_bytes == live_bytes_at(snapshot.blocks[..done], position, scale)
     }
@@ -104,8 +105,5 @@ proof fn bytes_between(from: Offset, to: Offset, position: Size, scale: BytesPer
   claim range_list(from, to).count(byte => byte / scale == position)
     == max(min(to, (position + 1) * scale) - max(from, position * scale), 0)
 
-  if from < to {
-    bytes_between(from, to - 1, position, scale)
-    prove ((to - 1) / scale == position) == (position * scale <= to - 1 < (position + 1) * scale)
-  }
+  if from < to { bytes_between(from, to - 1, position, scale) }
 }

@@ -65,7 +65,6 @@ pub fn FreeSpace.reserve(edit self, size: Offset, fit: Fit) -> Span? {
   proof gaps_are_known(self)
   if @gaps.find(size, fit) is some(gap) {
     span = Span { start: gap.start, size }
-    prove span.is_free(@taken)
     @gaps.remove(gap)
     if gap.size > size { @gaps.add(Span { start: span.end(), size: gap.size - size }) }
     @taken = proof_only(@taken.with_key(span))
@@ -74,7 +73,6 @@ pub fn FreeSpace.reserve(edit self, size: Offset, fit: Fit) -> Span? {
 
   if size > capacity - @top { return none }
   span = Span { start: @top, size }
-  prove span.is_free(@taken)
   @top = span.end()
   @taken = proof_only(@taken.with_key(span))
   span

@@ -116,6 +116,7 @@ fn show_checkpoints(trace: Trace, chosen: Scale, folder: Path, options: Options)
 
   var replay = Replay.new(options.placement), number = 0, exit_code: u8 = 0
   for at, step in trace.steps {
+    // This replay follows the one that chose the scale, so it takes the same snapshots.
     invariant identical(replayed(trace, options.placement, at), replay)
 
     replay.apply(step) catch refusal {

@@ -21,6 +21,8 @@ pub fn class_size(asked: Offset) -> Offset {
   var step = 16
   while asked > 8 * step {
     invariant step is 16 | 32 | 64 | 128 | 256 | 512
+
+    // The step only doubles while it's under an eighth of the request, which bounds the waste.
     invariant step == 16 or asked > 4 * step
 
     step *= 2
@@ -126,7 +128,6 @@ pub fn SizeClasses.reserve(edit self, class: Offset) -> Span? {
 
   if class > page_size { return @reserve_pages(class) }
 
-  proof vacancies_are_in_open_slabs(self, class)
   start = @lowest_slab_with_room(class) else return @reserve_in_new_slab(class)
   proof lowest_slab_is_first(self, class, start)
   @reserve_in_slab(start)

@@ -10,11 +10,8 @@ proof fn free_spans_are_known(space: FreeSpace) {
       }
     }
   } by {
-    prove is_accounted_for(span.start, space.gaps, space.taken)
     prove every gap: Span {
       if space.gaps.has(gap) and gap.has(span.start) { span.end() <= gap.end() }
-    } by {
-      stored_gap_is_real(space, gap)
     }
   }
 }
@@ -30,7 +27,6 @@ proof fn stored_gap_is_real(space: FreeSpace, gap: Span) {
 proof fn gaps_are_known(space: FreeSpace) {
   claim every gap: Span { space.gaps.has(gap) == gap.is_gap(space.taken) }
 
-  free_spans_are_known(space)
   prove every gap: Span {
     if space.gaps.has(gap) { gap.is_gap(space.taken) }
   } by {

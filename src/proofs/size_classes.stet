@@ -1,9 +1,5 @@
-// How the slabs that have room relate to the slots that are vacant.
+// Why it is enough to look in the lowest slab that has room.
 part of size_classes
-
-proof fn vacancies_are_in_open_slabs(classes: SizeClasses, class: SmallClass) {
-  claim classes.has_vacancy(class) == any start: Int { classes.is_open(start, class) }
-}
 
 // Slabs are apart, so the lowest open slab has the lowest vacant slot.
 proof fn lowest_slab_is_first(classes: SizeClasses, class: SmallClass, lowest: Int) {
