@@ -23,6 +23,8 @@
    pixel. No live block is left out of a picture, and a pixel with no live byte is dark.
 6. Each block goes where the chosen placement says, and the printed figures are those of the heap in
    the picture.
+7. An alloc is refused only if its address is live or its placement has no room for it, and it then
+   changes nothing.
 
 ## Other rules
 - Blocks start and end on multiples of 16 bytes, and have no header. A request for 0 bytes takes 16.
@@ -38,6 +40,7 @@
 - A pixel that's only partly live is dimmer, by thirds.
 - An `alloc` at an address that's still live, or one that the address space of 2^60 bytes has no
   room for, is treated like a bad free: it's reported, it changes nothing, and the exit code is 1.
+  With size classes, the free bytes in another class's slab aren't room.
 - A line that can't be parsed stops the run before anything is printed or saved.
 - With no options for the scale, the map is the smallest that holds the heap at 16 bytes per pixel,
   up to 512 by 512. The bytes per pixel are then the least power of two that fits. With only

@@ -52,23 +52,41 @@ The trace is held in memory. Ten million lines take 20 to 45 seconds, and about 
 
 ## What's proved
 
+**The curve**
 - At every picture size, mapping a position to its pixel and back gives the same position, and the
   same goes for each pixel. Consecutive positions are adjacent pixels. The table-driven mapping, of
   two levels a step, equals the plain one.
-- Every live block lies between address 0 and the top of the heap.
-- A free is refused just when its address isn't live, which includes a second free, and it then
-  changes nothing. Any other free removes its own block and no other. The message and its line
-  number are only tested.
-- A pixel is lit just when a live block has a byte at its curve position. Its color, and writing it
-  out as SVG or PPM, are only tested.
-- The scale that's chosen holds the highest top that it's given. Giving it every checkpoint's top is
-  only tested, and each picture checks at run time that its heap fits.
+
+**The heap**
+- Live blocks never overlap, since every placement proposes only free space. Each lies between
+  address 0 and the top of the heap.
+- First fit takes the lowest place that's free, and best fit the smallest gap that's large enough.
+  Size classes take the lowest free slot of the class, or else the first pages that fit. A class is
+  proved to hold its request with little waste. That the classes are the ones in NOTES.md is only
+  tested.
+- An alloc is refused just when its address is live or its placement has no room for it. With any
+  placement, a free stretch that's 48 KiB longer than the request is room enough.
+- A free is refused just when its address isn't live, which includes a second free. Any other free
+  removes its own block and no other.
+- A refused alloc or free changes nothing.
+- No alloc or free can crash, short of running out of memory or stack, or a count passing 2^48. The
+  stack stays small as long as the tree of gaps stays shallow, which is only tested.
+
+**A checkpoint**
+- It has the block of every live address, and no other block.
 - The top, the live total, the padding, the number of free runs and the largest one are right for
-  the live blocks. Printing them is only tested.
+  those blocks.
+- A pixel is lit just when a live block has a byte at its curve position. It then has the age of its
+  oldest block, and is as full as its live bytes make it. Any other pixel is a gap if it starts
+  below the top, and is above the top if it doesn't.
+- The run's scale holds the heap of every checkpoint, and its greatest age is that of the oldest
+  block at any of them. So no block is cropped, and working out a picture's shades can't crash.
 
-**Checked on every allocation:** live blocks never overlap. The heap checks each new block against
-its neighbors, and would stop the program sooner than accept an overlap. That check is proved to let
-none through.
+**Only tested:** reading the trace and passing each line to the heap, the messages and their line
+numbers, the exit codes, printing the figures, the color of each shade, and writing SVG and PPM.
+Random traces are run through the command, and its figures, messages and PPMs are compared with a
+model that goes a byte at a time. Placement is compared with a slow model too, on every class of slab
+and on full slabs.
 
-**Only tested:** that each placement chooses the right place, which is compared with a slow model on
-random traces, and reading the trace.
+**Checked as it runs:** the heap also checks each new block against its neighbors. That check is
+proved never to fail.
