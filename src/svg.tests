@@ -52,3 +52,20 @@ test "the key can be drawn at the extremes of scale" {
   scale = Scale { order: each(0, 12), bytes_per_pixel: each(1, capacity), max_age: 0 }
   expect address_key(scale).text().contains(">0 B<")
 }
+
+// An attribute of the page's outermost or next `svg` element.
+fn svg_attribute(page: Str, depth: Size, name: Str) -> Text? {
+  tag = try page.split('<').filter(tag => tag.starts_with("svg ")).get(depth)
+  copy (try tag.cut_text(" {name}=\"").1).cut('"').0
+}
+
+fn empty_page(order: hilbert.Order) -> Text {
+  side = hilbert.side(order)
+  picture = Picture { rows: List.filled(side, List.filled(side, Shade.gap)) }
+  encode(picture, "", "", some_figures, Scale { order, bytes_per_pixel: 1, max_age: 0 })
+}
+
+test "a map of 2048 pixels isn't squeezed into a smaller page" {
+  width = svg_attribute(empty_page(11), 0, "width")?.to_int() else 0
+  expect width > 2048
+}
