@@ -69,3 +69,21 @@ test "a map of 2048 pixels isn't squeezed into a smaller page" {
   width = svg_attribute(empty_page(11), 0, "width")?.to_int() else 0
   expect width > 2048
 }
+
+test "at every side, each of the map's pixels is shown as a square of whole screen pixels" {
+  order = each(0..=hilbert.max_order)
+  page = empty_page(order)
+  side = hilbert.side(order)
+  expect svg_attribute(page, 1, "viewBox") == "0 0 {side} {side}"
+
+  view_box = (svg_attribute(page, 0, "viewBox") else "").words().filter_map(word => word.to_int())
+  for (dimension, page_units) in [("width", view_box[2]), ("height", view_box[3])] {
+    // A page with no size of its own is shrunk to fit whatever shows it.
+    screen_pixels = svg_attribute(page, 0, dimension)?.to_int() else 0
+    map_units = svg_attribute(page, 1, dimension)?.to_int() else 0
+    expect screen_pixels > 0 and screen_pixels % page_units == 0
+
+    shown = map_units * screen_pixels / page_units
+    expect shown >= side and shown % side == 0
+  }
+}
