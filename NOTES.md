@@ -46,5 +46,7 @@
   up to 512 by 512. The bytes per pixel are then the least power of two that fits. With only
   `--bytes-per-pixel`, the map grows as far as 4096 by 4096. A scale that would crop the heap is
   refused, with exit code 2.
+- An SVG has a size of its own, so that each of the map's pixels gets at least one of the screen's.
+  It's 1448 by 1136, or two or four times that for a side of 2048 or 4096.
 - A picture replaces any earlier file of its name, unless that's the trace that the command names.
   Other files in the folder are left alone, even the pictures of an earlier and longer run.

@@ -11,11 +11,15 @@ import ./scale { Scale }
 // Every side that a picture can have divides this, or is a multiple of it.
 const map_size = 1024
 const panel_width = 320
+const page_width = 1448
+const page_height = 1136
 
 pub fn encode(picture: Picture, title: Str, subtitle: Str, found: Figures, scale: Scale) -> Text {
+  // The page grows with a large map, since a block that's under one screen pixel can't be seen.
+  zoom = max(picture.rows.size / map_size, 1)
   page: Html = """
-    <svg xmlns="http://www.w3.org/2000/svg" viewBox="0 0 1448 1136" style="background: #0e1017" font-family="sans-serif" font-size="17" fill="#9aa3b8">
-    <rect width="1448" height="1136" fill="#0e1017"/>
+    <svg xmlns="http://www.w3.org/2000/svg" width="{zoom * page_width}" height="{zoom * page_height}" viewBox="0 0 {page_width} {page_height}" style="background: #0e1017" font-family="sans-serif" font-size="17" fill="#9aa3b8">
+    <rect width="{page_width}" height="{page_height}" fill="#0e1017"/>
     <text x="32" y="38" font-size="26" fill="#eef1f8">{title}</text>
     <text x="32" y="65">{subtitle}</text>
     <g transform="translate(32 80)">{map(picture)}</g>
