@@ -32,3 +32,7 @@ for placement in first-fit best-fit; do
   same "$(awk 'NR == 3 { print $2, $3, $4, $5, $6, $7 }' table)" '12800000 9600000 3200000 0 200000 16'
   same $(($(wc -c < largest/$placement-0001.ppm))) $((17 + 3 * 4096 * 4096))
 done
+
+# libxml2 refuses an attribute of over ten million bytes. Each of the SVG's paths has its own line.
+"$PROGRAM" comb.trace --side 4096 --out largest > table
+same "$(awk 'length > 10000000 { n++ } END { print n + 0 }' largest/first-fit-0001.svg)" 0
