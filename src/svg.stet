@@ -36,6 +36,16 @@ fn color(shade: Shade) -> Text { "#{codec.hex(shade.bytes())}" }
 
 fn size_text(bytes: Int) -> Text { printf.format_size(bytes, :binary) }
 
+// Many SVG tools read with libxml2, which refuses an attribute of over 10 MB. It also gives up on a
+// long series of large ones, so the limit here is far lower.
+const max_path_bytes = 2048
+
+type Strokes = Text where it.size <= max_path_bytes
+
+fn path(shade: Shade, strokes: Strokes) -> Html {
+  "<path stroke='{color(shade)}' d='{strokes}'/>\n"
+}
+
 // Each shade is one path, with a stroke for each run of it along a row.
 fn map(picture: Picture) -> Html {
   var strokes = Map<Shade, Text>()
@@ -48,7 +58,7 @@ fn map(picture: Picture) -> Html {
   }
 
   var paths = List<Html>()
-  for shade, path in strokes { paths.push("<path stroke='{color(shade)}' d='{path}'/>\n") }
+  for shade, pending in strokes { paths.push(path(shade, pending)) }
   side = picture.rows.size
   """
     <svg width="{map_size}" height="{map_size}" viewBox="0 0 {side} {side}" shape-rendering="crispEdges">

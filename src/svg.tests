@@ -26,10 +26,17 @@ fn redrawn(page: Str, side: Size) -> List<List<Text>> {
 
 test "every pixel is drawn once, in its own color" (seed: u64) {
   var rng = random.new(seed)
+
+  // At the larger size, a shade has too many strokes for one path.
+  order = each(3, 6)
+  side = hilbert.side(order)
   shades: [Shade; 4] = [:above_top, :gap, :live(0, 3), :live(40, 1)]
-  picture = Picture { rows: List.filled_by(8, _ => List.filled_by(8, _ => shades[rng.below(4)])) }
-  page = encode(picture, "", "", some_figures, Scale { order: 3, bytes_per_pixel: 1, max_age: 0 })
-  expect redrawn(page, 8) == picture.rows.join([]).map(shade => List.filled(1, color(shade)))
+  picture = Picture {
+    rows: List.filled_by(side, _ => List.filled_by(side, _ => shades[rng.below(4)])),
+  }
+
+  page = encode(picture, "", "", some_figures, Scale { order, bytes_per_pixel: 1, max_age: 0 })
+  expect redrawn(page, side) == picture.rows.join([]).map(shade => List.filled(1, color(shade)))
 }
 
 expect color(:gap) == "#1b1e2b"
