@@ -46,18 +46,24 @@ fn path(shade: Shade, strokes: Strokes) -> Html {
   "<path stroke='{color(shade)}' d='{strokes}'/>\n"
 }
 
-// Each shade is one path, with a stroke for each run of it along a row.
+// Each shade has paths of its own, with a stroke for each run of it along a row.
 fn map(picture: Picture) -> Html {
-  var strokes = Map<Shade, Text>()
+  var strokes = Map<Shade, Text>(), paths = List<Html>()
   for y, row in picture.rows {
     var x = 0
     for run in row.chunks_by(shade => shade) {
-      strokes.get_or_insert(run[0], "").add("M{x} {y}.5h{run.size}")
+      stroke = "M{x} {y}.5h{run.size}"
+      edit pending = strokes.get_or_insert(run[0], "")
+      if pending.size + stroke.size > max_path_bytes {
+        paths.push(path(run[0], pending))
+        pending.clear()
+      }
+
+      pending.add(stroke)
       x += run.size
     }
   }
 
-  var paths = List<Html>()
   for shade, pending in strokes { paths.push(path(shade, pending)) }
   side = picture.rows.size
   """
