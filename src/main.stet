@@ -3,11 +3,12 @@ import cli
 import io
 import ./coverage { BytesPerPixel }
 import ./figures
+import ./heap { Snapshot }
 import ./hilbert { Order }
 import ./picture
 import ./placement { Placement }
 import ./ppm
-import ./replay { Checkpoint, Replay, replayed, snapshot_at }
+import ./replay { Checkpoint, Replay, is_checkpoint_of, replayed, snapshot_at }
 import ./report
 import ./scale { Extent, Scale }
 import ./svg
@@ -66,6 +67,14 @@ fn complain(message: Str) { io.print_error("heapmap: {message}") }
 
 fn choose_scale(trace: Trace, options: Options) -> Scale {
   claim if succeeds { result.can_show_all(trace, options.placement) }
+
+  // The reddest color is some block's.
+  claim if succeeds and result.max_age > 0 {
+    any snapshot: Snapshot {
+      is_checkpoint_of(snapshot, trace, options.placement)
+        and not snapshot.has_none_older_than(result.max_age - 1)
+    }
+  }
 
   extent = Extent.of(trace, options.placement)
   order = if options.side is some(side) { order_of(side) } else { none }
