@@ -10,7 +10,16 @@
 - Several blocks can share a pixel, which can have only one color. Here it takes the oldest one's,
   since that's the block that has pinned the memory longest.
 - Is `free 0x0` a mistake? C allows it, but SPEC.md has every free of an address that isn't live
-  reported, so it's reported too.
+  reported, so it's reported too. Likewise, a failed `malloc` that's recorded as `alloc 0x0 SIZE`
+  counts as a live block. The alternative is to skip both.
+- Should a run remove the pictures of an earlier and longer one? Here they stay, so a folder can
+  look like one series when it's two.
+- Should a trace on standard input be safe from being overwritten? Here it isn't, so
+  `heapmap - < maps/first-fit-0001.svg` replaces it. That takes a trace with a picture's name.
+- Should a last line with no newline get a warning? Here it's read like any other, so a trace that
+  was cut off in the middle of a size gives that block the wrong size.
+- Can a trace come from someone hostile? Here it's trusted. One that's built against the hash in the
+  tree of gaps took 160 seconds for 300,000 lines. A tree that's always balanced would prevent that.
 
 ## Rules that must always hold
 1. Every position on the curve has a pixel of its own, and mapping it there and back gives the same
@@ -47,6 +56,7 @@
   `--bytes-per-pixel`, the map grows as far as 4096 by 4096. A scale that would crop the heap is
   refused, with exit code 2.
 - An SVG has a size of its own, so that each of the map's pixels gets at least one of the screen's.
-  It's 1448 by 1136, or two or four times that for a side of 2048 or 4096.
+  It's 1448 by 1136, or two or four times that for a side of 2048 or 4096. A label of more than
+  about 100 characters runs off its edge, and is whole in the table.
 - A picture replaces any earlier file of its name, unless that's the trace that the command names.
   Other files in the folder are left alone, even the pictures of an earlier and longer run.

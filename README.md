@@ -30,7 +30,8 @@ difference, `above live`, is made of the free runs and the `padding` that rounds
 | `--bytes-per-pixel` | How many bytes each pixel stands for |
 
 All of a run's pictures share one scale, which is chosen to fit. To compare two runs, give both the
-same `--side` and `--bytes-per-pixel`.
+same `--side` and `--bytes-per-pixel`. That lines up their addresses, but not their colors: red is
+each run's own greatest age, which the SVG's legend gives.
 
 ## The trace
 
@@ -70,17 +71,19 @@ The trace is held in memory. Ten million lines take 20 to 45 seconds, and about 
   removes its own block and no other.
 - A refused alloc or free changes nothing.
 - No alloc or free can crash, short of running out of memory or stack, or a count passing 2^48. The
-  stack stays small as long as the tree of gaps stays shallow, which is only tested.
+  replay is quick, and its stack small, as long as the tree of gaps stays shallow. That's only
+  tested, and a trace that's built to deepen the tree can take minutes.
 
 **A checkpoint**
 - It has the block of every live address, and no other block.
 - The top, the live total, the padding, the number of free runs and the largest one are right for
   those blocks.
 - A pixel is lit just when a live block has a byte at its curve position. It then has the age of its
-  oldest block, and is as full as its live bytes make it. Any other pixel is a gap if it starts
-  below the top, and is above the top if it doesn't.
+  oldest block, and is as full as its blocks make it, padding included. Any other pixel is a gap if
+  it starts below the top, and is above the top if it doesn't.
 - The run's scale holds the heap of every checkpoint, and its greatest age is that of the oldest
-  block at any of them. So no block is cropped, and working out a picture's shades can't crash.
+  block at any of them. So no block is cropped, and working out a picture's shades can't crash. That
+  the scale is no larger than it needs to be is only tested.
 
 **Only tested:** reading the trace and passing each line to the heap, the messages and their line
 numbers, the exit codes, printing the figures, the color of each shade, and writing SVG and PPM.
@@ -89,4 +92,4 @@ model that goes a byte at a time. Placement is compared with a slow model too, o
 and on full slabs.
 
 **Checked as it runs:** the heap also checks each new block against its neighbors. That check is
-proved never to fail.
+proved never to fail. Each path in an SVG is checked to be short enough for other tools to read.
