@@ -1,25 +1,13 @@
 # Notes
 
 ## Open questions
-- SPEC.md doesn't say whose addresses a trace holds. Here they're the recorded process's, and they
-  only name blocks: the simulated heap chooses its own places.
-- Does the top of the heap come down? Here it does. It's the end of the highest live block, and not
-  a high-water mark.
-- Is padding live? Here the live total is the bytes that were asked for, so padding counts as bloat.
-  It's still part of its block, so it's painted, and it isn't a free run.
-- Several blocks can share a pixel, which can have only one color. Here it takes the oldest one's,
-  since that's the block that has pinned the memory longest.
 - Is `free 0x0` a mistake? C allows it, but SPEC.md has every free of an address that isn't live
   reported, so it's reported too. Likewise, a failed `malloc` that's recorded as `alloc 0x0 SIZE`
   counts as a live block. The alternative is to skip both.
 - Should a run remove the pictures of an earlier and longer one? Here they stay, so a folder can
   look like one series when it's two.
-- Should a trace on standard input be safe from being overwritten? Here it isn't, so
-  `heapmap - < maps/first-fit-0001.svg` replaces it. That takes a trace with a picture's name.
 - Should a last line with no newline get a warning? Here it's read like any other, so a trace that
   was cut off in the middle of a size gives that block the wrong size.
-- Can a trace come from someone hostile? Here it's trusted. One that's built against the hash in the
-  tree of gaps took 160 seconds for 300,000 lines. A tree that's always balanced would prevent that.
 
 ## Rules that must always hold
 1. Every position on the curve has a pixel of its own, and mapping it there and back gives the same
@@ -36,6 +24,12 @@
    changes nothing.
 
 ## Other rules
+- A trace's addresses are the recorded process's, and only name blocks. The simulated heap chooses
+  its own places.
+- A trace is trusted. One that's built against the hash in the tree of gaps may take minutes.
+- The top of the heap comes down. It's the end of the highest live block, and not a high-water mark.
+- The live total is the bytes that were asked for, so padding counts as bloat. It's still part of
+  its block, so it's painted, and it isn't a free run.
 - Blocks start and end on multiples of 16 bytes, and have no header. A request for 0 bytes takes 16.
 - First fit takes the lowest gap that's large enough, and best fit the smallest, or the lowest of
   those. A block takes its gap's low end. If no gap fits, the top rises.
@@ -46,6 +40,8 @@
   that only one class can use. The space above the top isn't one, and is drawn darker.
 - A block's age is the number of allocations since its own. Color goes by the square root of that,
   and the reddest is the greatest age at any of the run's checkpoints.
+- A pixel that several blocks share takes the oldest one's color, since that's the block that has
+  pinned the memory longest.
 - A pixel that's only partly live is dimmer, by thirds.
 - An `alloc` at an address that's still live, or one that the address space of 2^60 bytes has no
   room for, is treated like a bad free: it's reported, it changes nothing, and the exit code is 1.
@@ -60,3 +56,5 @@
   about 100 characters runs off its edge, and is whole in the table.
 - A picture replaces any earlier file of its name, unless that's the trace that the command names.
   Other files in the folder are left alone, even the pictures of an earlier and longer run.
+- A trace on standard input has no protection from being overwritten, so
+  `heapmap - < maps/first-fit-0001.svg` replaces it.
