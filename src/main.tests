@@ -108,6 +108,50 @@ test "a trace that can't be read stops the run before any output" with scenarios
   })
 }
 
+fn may_be_cut(line: Int) -> Text {
+  "heapmap: line {line}: no newline at the end, so it may be cut off\n"
+}
+
+fn cut_and_skipped(line: Int) -> Text { "heapmap: line {line}: cut off, and skipped\n" }
+
+test "a last line that's cut off and can't be parsed is skipped" with scenarios {
+  with_tool(() => {
+    input = "alloc 0x10 100\ncheckpoint busy\nalloc 0x2"
+    expect run_command("-", input: input + "\n")
+      == CommandResult { exit_code: 2, stderr: "heapmap: line 3: expected alloc ADDRESS SIZE\n" }
+    expect run_command("-", input: input) == CommandResult {
+      exit_code: 1,
+      stdout: "first-fit, 4 by 4 pixels of 8 bytes\n"
+        + header
+        + "  1         112         100          12          12           0           0  busy\n",
+      stderr: cut_and_skipped(3),
+    }
+
+    expect read_file("maps/first-fit-0001.svg") is some(page) and page.contains("1: busy<")
+
+    write_file("killed.trace", "alloc 0x10 100\nalloc 0x20 16\nfree 0x10\ncheck")
+    expect run_command("killed.trace") == CommandResult {
+      exit_code: 1,
+      stdout: "first-fit, 4 by 4 pixels of 8 bytes\n"
+        + header
+        + "  1         128          16         112           0           1         112  end of trace\n",
+      stderr: cut_and_skipped(4),
+    }
+  })
+}
+
+test "a last line that may be cut off is read, with a warning" with scenarios {
+  with_tool(() => {
+    write_file("killed.trace", "alloc 0x10 100\nalloc 0x20 40")
+    expect run_command("killed.trace") == CommandResult {
+      stdout: "first-fit, 4 by 4 pixels of 16 bytes\n"
+        + header
+        + "  1         160         140          20          20           0           0  end of trace\n",
+      stderr: may_be_cut(2),
+    }
+  })
+}
+
 test "each checkpoint gets a picture, at the scale that the highest one needs" with scenarios {
   with_tool(() => {
     expect run_command("in -o a/b -p best-fit -f ppm").exit_code == 0
