@@ -152,6 +152,42 @@ test "a last line that may be cut off is read, with a warning" with scenarios {
   })
 }
 
+// It has a byte-order mark, both line endings, and a label with a character of several bytes.
+const recording = "\u{feff}alloc 0x10 100\r\n# note\nalloc 32 4096\n\r\ncheckpoint café\r\n"
+  + " free 0x10 \ncheckpoint\nalloc 0x30 24\nfree 32\ncheckpoint last\n"
+
+test "wherever a trace is cut, it says so, and each whole checkpoint is shown" with scenarios {
+  kept = recording.bytes[..each(0..=recording.size)]
+  (whole_lines, last_line) = match kept.find_last('\n') {
+    some(at) => (kept[..at + 1], kept[at + 1..])
+    none => (kept[..0], kept)
+  }
+
+  with_tool(() => {
+    write_file("cut", kept)
+    result = run_command("cut")
+    expect run_command("-", input: kept) == result
+
+    shown = whole_lines.split('\n').filter(line => line.starts_with("checkpoint")).size
+    expect result.exit_code <= 1
+    expect rows(result)[..shown] == rows(run_command("-", input: recording))[..shown]
+
+    line = whole_lines.count(byte => byte == '\n') + 1
+    without_it = run_command("-", input: whole_lines)
+    with_newline = run_command("-", input: concat([kept, "\n"]))
+    expect result
+      == if last_line.is_empty() {
+        CommandResult { stdout: with_newline.stdout }
+      } else if with_newline.exit_code == 0 {
+        CommandResult { stdout: with_newline.stdout, stderr: may_be_cut(line) }
+      } else if with_newline.exit_code == 1 {
+        CommandResult { ..with_newline, stderr: may_be_cut(line) + with_newline.stderr }
+      } else {
+        CommandResult { exit_code: 1, stdout: without_it.stdout, stderr: cut_and_skipped(line) }
+      }
+  })
+}
+
 test "each checkpoint gets a picture, at the scale that the highest one needs" with scenarios {
   with_tool(() => {
     expect run_command("in -o a/b -p best-fit -f ppm").exit_code == 0
@@ -261,6 +297,9 @@ fn Seen.picture(self, side: Int, bytes_per_pixel: Int, max_age: Int) -> List<u8>
 // A random trace, and what the model makes of it.
 data Expected { lines: List<Text> = [], messages: List<Text> = [], checkpoints: List<Seen> = [] }
 
+// How a trace ends: with a line feed, without one, or with the start of one more line.
+type Ending = whole | no_newline | cut_off
+
 fn random_run(edit rng: random.Rng, placement: Placement) -> Expected {
   var expected = Expected {}, live = List<Placed>(), freed_on = Map<u64, Int>(), born = 0
   largest = [40, 300, 5000][rng.below(3)]
@@ -302,6 +341,7 @@ fn random_run(edit rng: random.Rng, placement: Placement) -> Expected {
 
 test "the figures, messages and pictures are those found a byte at a time" (
   placement: Placement,
+  ending: Ending,
   seed: u64,
 ) with scenarios {
   var rng = random.new(seed)
@@ -310,13 +350,20 @@ test "the figures, messages and pictures are those found a byte at a time" (
   max_age = expected.checkpoints.flat_map(seen => seen.ages.filter_map(age => age)).max() else 0
   side = 1 << rng.below(6)
   bytes_per_pixel = max(top.ceil_div(side * side), 1) + rng.below(3)
+  (tail, warning) = match ending {
+    :whole => ("\n", "")
+    :no_newline => ("", may_be_cut(expected.lines.size))
+    :cut_off => ("\nalloc 1", cut_and_skipped(expected.lines.size + 1))
+  }
+
   with_tool(() => {
     result = run_command(
       "- -p {placement.title} -f ppm --side {side} --bytes-per-pixel {bytes_per_pixel}",
-      input: expected.lines.join("\n"),
+      input: expected.lines.join("\n") + tail,
     )
-    expect result.stderr == expected.messages.map(message => "{message}\n").join("")
-    expect result.exit_code == if expected.messages.is_empty() { 0 } else { 1 }
+    expect result.stderr == warning + expected.messages.map(message => "{message}\n").join("")
+    expect result.exit_code
+      == if expected.messages.is_empty() and ending is not :cut_off { 0 } else { 1 }
     expect rows(result).size == 3
     for at, seen in expected.checkpoints {
       expect rows(result)[at] == seen.row(at + 1)
