@@ -6,8 +6,6 @@
   counts as a live block. The alternative is to skip both.
 - Should a run remove the pictures of an earlier and longer one? Here they stay, so a folder can
   look like one series when it's two.
-- Should a last line with no newline get a warning? Here it's read like any other, so a trace that
-  was cut off in the middle of a size gives that block the wrong size.
 
 ## Rules that must always hold
 1. Every position on the curve has a pixel of its own, and mapping it there and back gives the same
@@ -22,6 +20,8 @@
    the picture.
 7. An alloc is refused only if its address is live or its placement has no room for it, and it then
    changes nothing.
+8. Wherever a good trace is cut, each checkpoint whose line is whole is still shown, with the same
+   figures.
 
 ## Other rules
 - A trace's addresses are the recorded process's, and only name blocks. The simulated heap chooses
@@ -46,7 +46,10 @@
 - An `alloc` at an address that's still live, or one that the address space of 2^60 bytes has no
   room for, is treated like a bad free: it's reported, it changes nothing, and the exit code is 1.
   With size classes, the free bytes in another class's slab aren't room.
-- A line that can't be parsed stops the run before anything is printed or saved.
+- A line that ends in a line feed and can't be parsed stops the run before anything is printed or
+  saved.
+- The message about a last line with no line feed comes first, before the table and any refused
+  line, so it's given even if the run then fails.
 - With no options for the scale, the map is the smallest that holds the heap at 16 bytes per pixel,
   up to 512 by 512. The bytes per pixel are then the least power of two that fits. With only
   `--bytes-per-pixel`, the map grows as far as 4096 by 4096. A scale that would crop the heap is

@@ -49,6 +49,17 @@ A free of an address that isn't live is reported with its line, and changes noth
 on, and exits with 1. It exits with 2 for a bad option or a trace that it can't read, and with 3 if
 it can't write its output.
 
+A process that's killed can leave its trace cut off, and nothing can tell whether the last line is
+whole. So if a trace isn't empty and its last byte isn't a line feed, there's one rule:
+
+- If the last line can be parsed, even as a comment or a blank, it's read as usual. Standard error
+  gets `heapmap: line N: no newline at the end, so it may be cut off`, which doesn't change the exit
+  code.
+- If it can't be parsed, it's skipped. Standard error gets `heapmap: line N: cut off, and skipped`.
+  The run goes on as if the line weren't there, and exits with 1.
+
+A line that can't be parsed and does end in a line feed stops the run, with exit code 2.
+
 The trace is held in memory. Ten million lines take 20 to 45 seconds, and about 700 MB.
 
 ## What's proved

@@ -46,10 +46,21 @@ const exit_output_lost: u8 = 3
 
 type Failure { exit_code: u8, message: Text }
 
+// `each_line` can't say whether the last line had its line feed.
+fn add_lines(edit trace: Trace, take input: io.Reader) {
+  loop {
+    start = input.position()
+    line = input.read_until('\n') else return
+    has_line_feed = input.position() - start > line.size
+    if not has_line_feed { return trace.add_unended_line(line) }
+    trace.add_line(line)
+  }
+}
+
 fn read_trace(path: Path?) -> Trace {
   var trace = Trace.new()
   {
-    io.reader_or_stdin(path).each_line(line => trace.add_line(line))
+    add_lines(edit trace, io.reader_or_stdin(path))
     trace.finish()
   } catch e {
     message = match e {
@@ -123,7 +134,8 @@ fn save_picture(checkpoint: Checkpoint, chosen: Scale, folder: Path, options: Op
 fn show_checkpoints(trace: Trace, chosen: Scale, folder: Path, options: Options) -> u8 {
   proved require chosen.can_show_all(trace, options.placement)
 
-  var replay = Replay.new(options.placement), number = 0, exit_code: u8 = 0
+  var replay = Replay.new(options.placement), number = 0
+  var exit_code: u8 = if trace.unended?.is_skipped == true { exit_refused_lines } else { 0 }
   for at, step in trace.steps {
     // This replay follows the one that chose the scale, so it takes the same snapshots.
     invariant identical(replayed(trace, options.placement, at), replay)
@@ -147,6 +159,8 @@ fn show_checkpoints(trace: Trace, chosen: Scale, folder: Path, options: Options)
 
 fn run(options: Options) -> u8 {
   trace = read_trace(options.trace.path())
+  if trace.unended is some(last) { complain("line {last.line}: {last.message()}") }
+
   chosen = choose_scale(trace, options)
   folder: Path = if options.out is some(out) { out.path() } else { "maps" }
   {

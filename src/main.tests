@@ -16,6 +16,7 @@ const sample = """
   free 0x300
   alloc 0x500 32
   checkpoint
+
   """
 
 const header =
@@ -79,6 +80,7 @@ test "a refused line is reported once with its number, and changes nothing" with
       alloc 2 500
       alloc 4 0xffffffffffffffff
       alloc 3 40
+
       """)
     expect faulty.exit_code == 1 and clean.exit_code == 0
     expect faulty.stdout == clean.stdout

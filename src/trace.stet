@@ -59,8 +59,18 @@ pub data Step { line: Int, event: Event }
 
 pub data BadLine { line: Int, problem: Malformed }
 
+// A last line with no line feed. Nothing can tell whether it's whole.
+pub data Unended { line: Int, is_skipped: Bool }
+
+pub fn Unended.message(self) -> Str {
+  if @is_skipped { "cut off, and skipped" } else { "no newline at the end, so it may be cut off" }
+}
+
+const byte_order_mark = "\u{feff}"
+
 pub type Trace {
   pub readonly steps: List<Step> = [],
+  pub readonly unended: Unended? = none,
   lines: Size = 0,
   has_checkpoint: Bool = false,
 }
@@ -69,10 +79,25 @@ pub fn Trace.new() -> Trace { Trace {} }
 
 pub fn Trace.add_line(edit self, text: [u8]) {
   @lines += 1
-  parsed = parse(text) catch problem { fail BadLine { line: @lines, problem } }
+  line = if @lines == 1 { text.strip_prefix(byte_order_mark) else text } else { text }
+  parsed = parse(line) catch problem { fail BadLine { line: @lines, problem } }
   event = parsed else return
   if event is :checkpoint(_) { @has_checkpoint = true }
   @steps.push(Step { line: @lines, event })
+}
+
+// Adds a last line that has no line feed, or skips it if it can't be parsed.
+pub fn Trace.add_unended_line(edit self, text: [u8]) {
+  // Whatever is left of the line, it's reported, and costs none of the lines before it.
+  claim succeeds and @unended?.line == old @lines + 1
+  claim (old @steps).is_prefix_of(@steps)
+  claim if @unended?.is_skipped == true {
+    @steps == old @steps and @has_checkpoint == old @has_checkpoint
+  }
+
+  var is_skipped = false
+  @add_line(text) catch _ { is_skipped = true }
+  @unended = Unended { line: @lines, is_skipped }
 }
 
 // A trace that marks no checkpoint gets one at its end, so that there's something to show.

@@ -26,6 +26,10 @@ echo 'free 0xa0' >> in
 expect_exit 1 "$PROGRAM" - < in
 expect_text err 'line 5: double free of 0xa0, which line 3 freed'
 
+printf 'checkpoint whole\nalloc 0x2' | expect_exit 1 "$PROGRAM" -
+expect_text out whole
+expect_text err 'line 2: cut off, and skipped'
+
 expect_exit 2 "$PROGRAM" missing
 expect_text err 'no such file or folder'
 
