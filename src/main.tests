@@ -190,6 +190,33 @@ test "wherever a trace is cut, it says so, and each whole checkpoint is shown" w
   })
 }
 
+test "a null pointer's lines are skipped, and 0 is an ordinary address" with scenarios {
+  with_tool(() => {
+    nulls = "free (nil)\nalloc 0x10 100\nalloc (nil) 4000000000\nalloc (nil) 8\nfree (nil)\nalloc 0x20 24\n"
+    expect run_command("-", input: nulls) == CommandResult {
+      stdout: "first-fit, 4 by 4 pixels of 16 bytes\n"
+        + header
+        + "  1         144         124          20          20           0           0  end of trace\n",
+    }
+
+    zeros =
+      "alloc 0 32\nalloc 1 16\nfree (nil)\ncheckpoint both\nfree 0x0\nfree 0\ncheckpoint one\n"
+    expect run_command("-", input: zeros) == CommandResult {
+      exit_code: 1,
+      stdout: "first-fit, 2 by 2 pixels of 16 bytes\n"
+        + header
+        + "  1          48          48           0           0           0           0  both\n"
+        + "  2          48          16          32           0           1          32  one\n",
+      stderr: "heapmap: line 6: double free of 0x0, which line 5 freed\n",
+    }
+
+    expect run_command("-", input: "alloc 0x10 100\nalloc (nil) lots\n") == CommandResult {
+      exit_code: 2,
+      stderr: "heapmap: line 2: expected a number below 2^64, in decimal or as 0x and hex digits\n",
+    }
+  })
+}
+
 test "each checkpoint gets a picture, at the scale that the highest one needs" with scenarios {
   with_tool(() => {
     expect run_command("in -o a/b -p best-fit -f ppm").exit_code == 0
