@@ -341,7 +341,7 @@ fn random_run(edit rng: random.Rng, placement: Placement) -> Expected {
       expected.lines.push("checkpoint")
       expected.checkpoints.push(seen_now(live, born))
     } else if kind == 0 {
-      expected.lines.push(["", "# a comment"][rng.below(2)])
+      expected.lines.push(["", "# a comment", "free (nil)", "alloc (nil) 64"][rng.below(4)])
     } else if kind <= 4 {
       expected.lines.push("free {address}")
       if found is some(at) {
@@ -398,6 +398,38 @@ test "the figures, messages and pictures are those found a byte at a time" (
       expect rows(result)[at] == seen.row(at + 1)
       expect read_file_bytes("maps/{placement.title}-000{at + 1}.ppm")
         == seen.picture(side, bytes_per_pixel, max_age)
+    }
+  })
+}
+
+// A line for a free of null, or for an allocation that failed.
+type NullLine = free | alloc(size: u64)
+
+test "null lines change no figure and no picture, wherever they are" (
+  placement: Placement,
+  format: Format,
+  seed: u64,
+  first: NullLine,
+  more: List<NullLine>,
+) with scenarios {
+  var rng = random.new(seed)
+  plain = random_run(edit rng, placement).lines.filter(line => not line.contains("(nil)"))
+  var with_nulls = copy plain
+  for null in [first] + more {
+    line: Text = if null is :alloc(size) { "alloc (nil) {size}" } else { "free (nil)" }
+    with_nulls.insert(rng.below(with_nulls.size + 1), line)
+  }
+
+  with_tool(() => {
+    command = "- -p {placement.title} -f {format.name} --side 8"
+    before = run_command("{command} -o plain", input: plain.join("\n") + "\n")
+    after = run_command("{command} -o nulls", input: with_nulls.join("\n") + "\n")
+    expect after.stdout == before.stdout and after.exit_code == before.exit_code
+    expect after.stderr.lines().size == before.stderr.lines().size
+    for number in 1..=3 {
+      name = "{placement.title}-000{number}.{format.name}"
+      picture = read_file_bytes("plain/{name}") else panic("{name} wasn't saved")
+      expect read_file_bytes("nulls/{name}") == picture
     }
   })
 }

@@ -12,6 +12,19 @@ expect parse(each("free 0x", "free -1", "free +1", "free ff", "alloc 1 2k")) fai
 expect parse(each("free 18446744073709551616", "free 0x10000000000000000")) fails :bad_number
 expect parse(concat(["checkpoint ", [0xff]])) fails :bad_label
 
+// A null pointer is spelled just so, is only an address, and excuses nothing else in its line.
+expect parse(each("free (nil)", " free\t(nil)\r", "alloc (nil) 0", "alloc (nil) 0xff")) is none
+
+expect parse(
+  each("free nil", "free (NIL)", "free (null)", "free (nil", "free (nil)0")
+) fails :bad_number
+
+expect parse(each("alloc 1 (nil)", "alloc (nil) (nil)", "alloc (nil) -1")) fails :bad_number
+expect parse(each("alloc (nil)", "alloc (nil) 1 2")) fails :bad_alloc
+expect parse("free (nil) 1") fails :bad_free
+expect parse(each("free 0", "free 0x0")) == :free(0)
+expect parse("checkpoint (nil)") == :checkpoint("(nil)")
+
 test "any numbers read back, in either base" (address: u64, size: u64) {
   expect parse("alloc {address} {size}") == :alloc(address, size)
   expect parse("alloc 0x{address.hex(1)} 0x{size.hex(1)}") == :alloc(address, size)
