@@ -1,9 +1,6 @@
 # Notes
 
 ## Open questions
-- Is `free 0x0` a mistake? C allows it, but SPEC.md has every free of an address that isn't live
-  reported, so it's reported too. Likewise, a failed `malloc` that's recorded as `alloc 0x0 SIZE`
-  counts as a live block. The alternative is to skip both.
 - Should a run remove the pictures of an earlier and longer one? Here they stay, so a folder can
   look like one series when it's two.
 
@@ -22,10 +19,12 @@
    changes nothing.
 8. Wherever a good trace is cut, each checkpoint whose line is whole is still shown, with the same
    figures.
+9. Adding or removing `(nil)` lines changes no figure and no picture.
 
 ## Other rules
 - A trace's addresses are the recorded process's, and only name blocks. The simulated heap chooses
   its own places.
+- A `(nil)` line still needs its usual count of words, and a valid size.
 - A trace is trusted. One that's built against the hash in the tree of gaps may take minutes.
 - The top of the heap comes down. It's the end of the highest live block, and not a high-water mark.
 - The live total is the bytes that were asked for, so padding counts as bloat. It's still part of

@@ -45,6 +45,11 @@ Numbers are decimal, or hex after `0x`. An address is the one that your process 
 its block. Write a `realloc` as a `free` and an `alloc`. A checkpoint's label is optional, and a
 trace with no checkpoint gets one at its end.
 
+`(nil)`, spelled just so, is no address at all, and is what glibc's `%p` prints for null.
+`free (nil)` is skipped in silence, and so is `alloc (nil) SIZE`, an allocation that failed. They age
+no block, and still count in line numbers. `0` and `0x0` are ordinary addresses, so if you write a
+recorder, print null as `(nil)`, or leave those lines out.
+
 A free of an address that isn't live is reported with its line, and changes nothing. The run goes
 on, and exits with 1. It exits with 2 for a bad option or a trace that it can't read, and with 3 if
 it can't write its output.

@@ -16,7 +16,7 @@ pub table Malformed | message: Str {
   bad_label         | "the checkpoint's label isn't UTF-8"
 }
 
-// Returns none for a blank line or a comment.
+// Returns none for a blank line, a comment, or an alloc or a free of a null pointer.
 pub fn parse(line: [u8]) -> Event? {
   var words = line.words()
   keyword = try words.next()
@@ -25,17 +25,23 @@ pub fn parse(line: [u8]) -> Event? {
   if keyword == "alloc" {
     (some(address), some(size), none) =
       (words.next(), words.next(), words.next()) else fail Malformed.bad_alloc
-    return :alloc(parse_number(address), parse_number(size))
+    asked = parse_number(size)  // A failed allocation's size has to be valid too.
+    return :alloc(try parse_address(address), asked)
   }
 
   if keyword == "free" {
     (some(address), none) = (words.next(), words.next()) else fail Malformed.bad_free
-    return :free(parse_number(address))
+    return :free(try parse_address(address))
   }
 
   if keyword != "checkpoint" { fail Malformed.unknown_event }
   label = line.trim()[keyword.size..].trim()
   :checkpoint(label.utf8() else fail Malformed.bad_label)
+}
+
+// Returns none for a null pointer, as glibc's %p prints it. 0 is an ordinary address.
+fn parse_address(word: [u8]) -> Address? {
+  if word == "(nil)" { none } else { parse_number(word) }
 }
 
 fn parse_number(word: [u8]) -> u64 {
