@@ -233,6 +233,23 @@ test "each checkpoint gets a picture, at the scale that the highest one needs" w
   })
 }
 
+test "an earlier run's pictures are pointed out, and left alone" with scenarios {
+  with_tool(() => {
+    for number in 1..=3 { write_file("maps/first-fit-000{number}.svg", "old\n") }
+    expect run_command("-", input: "alloc 0x10 64\ncheckpoint only\n") == CommandResult {
+      stdout: "first-fit, 2 by 2 pixels of 16 bytes\n"
+        + header
+        + "  1          64          64           0           0           0           0  only\n",
+      stderr: "heapmap: maps/first-fit-0002.svg and any after it are not from this run\n",
+    }
+
+    expect read_file("maps/first-fit-0001.svg") != "old\n"
+    for number in 2..=3 {
+      expect read_file("maps/first-fit-000{number}.svg") == "old\n"
+    }
+  })
+}
+
 test "a scale can be asked for, unless it would crop the heap" with scenarios {
   with_tool(() => {
     expect run_command("in --side 2 --bytes-per-pixel 31 -f ppm") == CommandResult {
