@@ -250,6 +250,54 @@ test "an earlier run's pictures are pointed out, and left alone" with scenarios 
   })
 }
 
+type CheckpointCount = Int where 0 <= it <= 3
+
+data Series { placement: Placement, format: Format, checkpoints: CheckpointCount, is_faulty: Bool }
+
+fn Series.path(self, number: Int) -> Text { "out/{@placement.title}-000{number}.{@format.name}" }
+
+// Each run shares a folder with those before it, whose pictures the model keeps.
+fn expect_old_pictures_named(runs: [Series]) {
+  var saved = Map<Text, List<u8>>()
+  for at, series in runs {
+    fault = if series.is_faulty { "free 2\n" } else { "" }
+    result = run_command(
+      "- -o out -p {series.placement.title} -f {series.format.name}",
+      input: fault + "alloc 1 {16 * at}\n" + "checkpoint\n".repeat(series.checkpoints),
+    )
+
+    count = max(series.checkpoints, 1)
+    next = series.path(count + 1)
+    var messages = ""
+    if series.is_faulty {
+      messages.add("heapmap: line 1: free of 0x2, which isn't live\n")
+    }
+
+    if saved.has(next) {
+      messages.add("heapmap: {next} and any after it are not from this run\n")
+    }
+
+    expect result.stderr == messages
+    expect result.exit_code == if series.is_faulty { 1 } else { 0 }
+
+    for number in 1..=count {
+      saved[series.path(number)] =
+        read_file_bytes(series.path(number)) else panic("it wasn't saved")
+    }
+
+    for path, picture in saved { expect read_file_bytes(path) == picture }
+  }
+}
+
+test "a run names the first picture that would pass for its own, and removes none" (
+  first: Series,
+  second: Series,
+) with scenarios {
+  // The first series is run again at every length, before and after the other one.
+  again = List.filled_by(4, shorter => Series { ..first, checkpoints: 3 - shorter })
+  with_tool(() => expect_old_pictures_named([first] + again + [second] + again))
+}
+
 test "a scale can be asked for, unless it would crop the heap" with scenarios {
   with_tool(() => {
     expect run_command("in --side 2 --bytes-per-pixel 31 -f ppm") == CommandResult {
