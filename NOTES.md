@@ -1,8 +1,7 @@
 # Notes
 
 ## Open questions
-- Should a run remove the pictures of an earlier and longer one? Here they stay, so a folder can
-  look like one series when it's two.
+None.
 
 ## Rules that must always hold
 1. Every position on the curve has a pixel of its own, and mapping it there and back gives the same
@@ -58,5 +57,8 @@
   about 100 characters runs off its edge, and is whole in the table.
 - A picture replaces any earlier file of its name, unless that's the trace that the command names.
   Other files in the folder are left alone, even the pictures of an earlier and longer run.
+- A run looks for an earlier one's pictures only if it has saved and printed everything, and only at
+  the next name. A link there counts as a file, and a folder doesn't. If it can't look, it says so,
+  and the exit code stays as it is.
 - A trace on standard input has no protection from being overwritten, so
   `heapmap - < maps/first-fit-0001.svg` replaces it.

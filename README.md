@@ -33,6 +33,11 @@ All of a run's pictures share one scale, which is chosen to fit. To compare two 
 same `--side` and `--bytes-per-pixel`. That lines up their addresses, but not their colors: red is
 each run's own greatest age, which the SVG's legend gives.
 
+A run removes no pictures. If an earlier and longer one left a file with the name that this run's
+next picture would have had, standard error says so, and the exit code stays as it is:
+
+    heapmap: maps/first-fit-0002.svg and any after it are not from this run
+
 ## The trace
 
     # Comments and blank lines are skipped.

@@ -1,5 +1,6 @@
 // heapmap TRACE
 import cli
+import file_details
 import io
 import ./coverage { BytesPerPixel }
 import ./figures
@@ -118,16 +119,31 @@ fn draw(checkpoint: Checkpoint, chosen: Scale, options: Options) -> List<u8> {
   }
 }
 
+fn picture_path(folder: Path, number: Int, options: Options) -> Path {
+  "{folder}/{options.placement.title}-{number.zero_pad(4)}.{options.format.name}"
+}
+
 fn save_picture(checkpoint: Checkpoint, chosen: Scale, folder: Path, options: Options) {
   proved require chosen.can_show(checkpoint.snapshot)
 
-  path: Path =
-    "{folder}/{options.placement.title}-{checkpoint.number.zero_pad(4)}.{options.format.name}"
+  path = picture_path(folder, checkpoint.number, options)
   if options.trace.path() is some(input) and io.is_same_file(input, path) {
     fail Failure { exit_code: exit_bad_input, message: "a picture would overwrite the trace" }
   }
 
   io.save(path, draw(checkpoint, chosen, options), durable: false)
+}
+
+// The run's work is done by now, so a failure to look is only reported.
+fn warn_of_old_pictures(next: Path) {
+  // A link isn't followed, since it may lead out of the folder that the program is limited to.
+  found = file_details.metadata(next, follow: false) catch e {
+    return complain("can't look for an earlier run's pictures: {e}")
+  }
+
+  if found?.kind is some(:file | :link) {
+    complain("{next} and any after it are not from this run")
+  }
 }
 
 // Replays the trace again, and shows each checkpoint. Returns the exit code.
@@ -154,6 +170,7 @@ fn show_checkpoints(trace: Trace, chosen: Scale, folder: Path, options: Options)
     }
   }
 
+  warn_of_old_pictures(picture_path(folder, number + 1, options))
   exit_code
 }
 

@@ -172,7 +172,7 @@ test "wherever a trace is cut, it says so, and each whole checkpoint is shown" w
 
     shown = whole_lines.split('\n').filter(line => line.starts_with("checkpoint")).size
     expect result.exit_code <= 1
-    expect rows(result)[..shown] == rows(run_command("-", input: recording))[..shown]
+    expect rows(result)[..shown] == rows(run_command("- -o uncut", input: recording))[..shown]
 
     line = whole_lines.count(byte => byte == '\n') + 1
     without_it = run_command("-", input: whole_lines)
@@ -246,6 +246,20 @@ test "an earlier run's pictures are pointed out, and left alone" with scenarios 
     expect read_file("maps/first-fit-0001.svg") != "old\n"
     for number in 2..=3 {
       expect read_file("maps/first-fit-000{number}.svg") == "old\n"
+    }
+  })
+}
+
+test "a folder isn't an old picture, and a failure to look leaves the exit code" with scenarios {
+  with_tool(() => {
+    write_file("maps/first-fit-0003.svg/notes", "")
+    clean = run_command("in")
+    expect clean.exit_code == 0 and clean.stderr == ""
+
+    scenarios.main_host().edit_disk(disk => disk.denied.push("locked/first-fit-0003.svg"))
+    expect run_command("in -o locked") == CommandResult {
+      ..clean,
+      stderr: "heapmap: can't look for an earlier run's pictures: \"locked/first-fit-0003.svg\": access is denied\n",
     }
   })
 }

@@ -30,6 +30,11 @@ printf 'checkpoint whole\nalloc 0x2' | expect_exit 1 "$PROGRAM" -
 expect_text out whole
 expect_text err 'line 2: cut off, and skipped'
 
+echo old > elsewhere.svg
+ln -s ../elsewhere.svg maps/first-fit-0002.svg
+echo checkpoint | expect_exit 0 "$PROGRAM" -
+expect_text err 'heapmap: maps/first-fit-0002.svg and any after it are not from this run'
+
 expect_exit 2 "$PROGRAM" missing
 expect_text err 'no such file or folder'
 
