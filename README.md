@@ -106,11 +106,16 @@ The trace is held in memory. Ten million lines take 20 to 45 seconds, and about 
   block at any of them. So no block is cropped, and working out a picture's shades can't crash. That
   the scale is no larger than it needs to be is only tested.
 
+**A trace that's cut off**
+- A last line that's found to have no line feed is never an error, and costs none of the lines before
+  it. If it's skipped, it adds nothing. Finding it is only tested, by cutting a trace at every byte.
+
 **Only tested:** reading the trace and passing each line to the heap, the messages and their line
 numbers, the exit codes, printing the figures, the color of each shade, and writing SVG and PPM.
 Random traces are run through the command, and its figures, messages and PPMs are compared with a
 model that goes a byte at a time. Placement is compared with a slow model too, on every class of slab
-and on full slabs.
+and on full slabs. That `(nil)` lines change nothing is tested by adding them to random traces, and
+the warning about an earlier run's pictures by running several series into one folder.
 
 **Checked as it runs:** the heap also checks each new block against its neighbors. That check is
 proved never to fail. Each path in an SVG is checked to be short enough for other tools to read.
