@@ -18,12 +18,18 @@ None.
    changes nothing.
 8. Wherever a good trace is cut, each checkpoint whose line is whole is still shown, with the same
    figures.
-9. Adding or removing `(nil)` lines changes no figure and no picture.
+9. Adding or removing `(nil)` lines changes no figure and no picture. A `worst line` is a line's
+   number, so it moves with its line.
+10. At each checkpoint, every live block is counted in exactly one row of `--sites`, and the rows'
+    pins, live and padding add up to exactly the top.
+11. A site's marked pixels are exactly those that its live blocks cover.
+12. Naming sites changes nothing in the table or in an unmarked picture.
 
 ## Other rules
 - A trace's addresses are the recorded process's, and only name blocks. The simulated heap chooses
   its own places.
-- A `(nil)` line still needs its usual count of words, and a valid size.
+- A `(nil)` line is checked like any other, so an alloc still needs a valid size, and its site has
+  to be UTF-8.
 - A trace is trusted. One that's built against the hash in the tree of gaps may take minutes.
 - The top of the heap comes down. It's the end of the highest live block, and not a high-water mark.
 - The live total is the bytes that were asked for, so padding counts as bloat. It's still part of
@@ -39,15 +45,21 @@ None.
 - A block's age is the number of allocations since its own. Color goes by the square root of that,
   and the reddest is the greatest age at any of the run's checkpoints.
 - A pixel that several blocks share takes the oldest one's color, since that's the block that has
-  pinned the memory longest.
-- A pixel that's only partly live is dimmer, by thirds.
+  pinned the memory longest. With `--mark`, only the marked site's blocks count.
+- A pixel that's only partly live is dimmer, by thirds, unless a site is marked.
+- Sites are told apart by their exact bytes, and `--mark` doesn't trim its name. The sections show a
+  control character in a site or a label as U+FFFD, as the table does, but `--mark` needs the real
+  one.
+- A site with no live block at a checkpoint has no row there, and isn't one of the `(K more)`.
+- A page that the top of the heap cuts through counts whole in `own pages`.
 - An `alloc` at an address that's still live, or one that the address space of 2^60 bytes has no
   room for, is treated like a bad free: it's reported, it changes nothing, and the exit code is 1.
   With size classes, the free bytes in another class's slab aren't room.
 - A line that ends in a line feed and can't be parsed stops the run before anything is printed or
   saved.
 - The message about a last line with no line feed comes first, before the table and any refused
-  line, so it's given even if the run then fails.
+  line, so it's given even if the run then fails, or `--mark` names a site that's never live.
+- If a last line with no line feed is cut inside its site, what's left of the name is its site.
 - With no options for the scale, the map is the smallest that holds the heap at 16 bytes per pixel,
   up to 512 by 512. The bytes per pixel are then the least power of two that fits. With only
   `--bytes-per-pixel`, the map grows as far as 4096 by 4096. A scale that would crop the heap is
