@@ -154,8 +154,8 @@ test "a last line that may be cut off is read, with a warning" with scenarios {
   })
 }
 
-// It has a byte-order mark, both line endings, and a label with a character of several bytes.
-const recording = "\u{feff}alloc 0x10 100\r\n# note\nalloc 32 4096\n\r\ncheckpoint café\r\n"
+// It has a byte-order mark, both line endings, and characters of several bytes.
+const recording = "\u{feff}alloc 0x10 100\r\n# note\nalloc 32 4096 né f\n\r\ncheckpoint café\r\n"
   + " free 0x10 \ncheckpoint\nalloc 0x30 24\nfree (nil)\nalloc (nil) 16\nfree 32\ncheckpoint last\n"
 
 test "wherever a trace is cut, it says so, and each whole checkpoint is shown" with scenarios {

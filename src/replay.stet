@@ -177,7 +177,7 @@ pub fn Replay.snapshot(self) -> Snapshot {
 // A checkpoint changes nothing.
 pub fn Replay.apply(edit self, step: Step) {
   match step.event {
-    :alloc(address, size) => @alloc(address, size)
+    :alloc(address, size, _) => @alloc(address, size)
     :free(address) => @free(address, step.line)
     :checkpoint(_) => {}
   }

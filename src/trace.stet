@@ -1,10 +1,18 @@
 // Reads the lines of a trace.
+import ./sites { Site, Sites }
 
 // An address in the recorded process. It only names a block, and isn't its place in our heap.
 pub type Address = u64
 
+// What a line says, with its names still borrowed from it.
+pub type Line =
+  | alloc(address: Address, size: u64, site: Str)
+  | free(address: Address)
+  | checkpoint(label: Str)
+
+// What's kept of a line.
 pub type Event =
-  | alloc(address: Address, size: u64)
+  | alloc(address: Address, size: u64, site: Site)
   | free(address: Address)
   | checkpoint(label: Text)
 
@@ -14,19 +22,26 @@ pub table Malformed | message: Str {
   bad_free          | "expected free ADDRESS"
   bad_number        | "expected a number below 2^64, in decimal or as 0x and hex digits"
   bad_label         | "the checkpoint's label isn't UTF-8"
+  bad_site          | "the alloc's site isn't UTF-8"
 }
 
 // Returns none for a blank line, a comment, or an alloc or a free of a null pointer.
-pub fn parse(line: [u8]) -> Event? {
+pub fn parse(line: [u8]) -> Line? {
   var words = line.words()
   keyword = try words.next()
   if keyword.starts_with("#") { return none }
 
   if keyword == "alloc" {
-    (some(address), some(size), none) =
-      (words.next(), words.next(), words.next()) else fail Malformed.bad_alloc
-    asked = parse_number(size)  // A failed allocation's size has to be valid too.
-    return :alloc(try parse_address(address), asked)
+    (some(address), some(size)) = (words.next(), words.next()) else fail Malformed.bad_alloc
+
+    // A failed allocation's size and site have to be valid too.
+    asked = parse_number(size)
+    site = rest_of(line, [keyword, address, size]).utf8() else fail Malformed.bad_site
+    return :alloc(
+      try parse_address(address),
+      asked,
+      if site.is_empty() { sites.unnamed } else { site },
+    )
   }
 
   if keyword == "free" {
@@ -35,8 +50,14 @@ pub fn parse(line: [u8]) -> Event? {
   }
 
   if keyword != "checkpoint" { fail Malformed.unknown_event }
-  label = line.trim()[keyword.size..].trim()
-  :checkpoint(label.utf8() else fail Malformed.bad_label)
+  :checkpoint(rest_of(line, [keyword]).utf8() else fail Malformed.bad_label)
+}
+
+// What follows the line's first words, trimmed.
+fn rest_of(line: [u8], first_words: [[u8]]) -> [u8] {
+  var rest = line.trim()
+  for word in first_words { rest = rest[word.size..].trim() }
+  rest
 }
 
 // Returns none for a null pointer, as glibc's %p prints it. 0 is an ordinary address.
@@ -76,6 +97,7 @@ const byte_order_mark = "\u{feff}"
 
 pub type Trace {
   pub readonly steps: List<Step> = [],
+  pub readonly sites: Sites = Sites.new(),
   pub readonly unended: Unended? = none,
   lines: Size = 0,
   has_checkpoint: Bool = false,
@@ -87,7 +109,13 @@ pub fn Trace.add_line(edit self, text: [u8]) {
   @lines += 1
   line = if @lines == 1 { text.strip_prefix(byte_order_mark) else text } else { text }
   parsed = parse(line) catch problem { fail BadLine { line: @lines, problem } }
-  event = parsed else return
+  event: Event = match parsed {
+    none => return
+    :alloc(address, size, site) => :alloc(address, size, @sites.find_or_add(site))
+    :free(address) => :free(address)
+    :checkpoint(label) => :checkpoint(label)
+  }
+
   if event is :checkpoint(_) { @has_checkpoint = true }
   @steps.push(Step { line: @lines, event })
 }
@@ -98,7 +126,9 @@ pub fn Trace.add_unended_line(edit self, text: [u8]) {
   claim succeeds and @unended?.line == old @lines + 1
   claim (old @steps).is_prefix_of(@steps)
   claim if @unended?.is_skipped == true {
-    @steps == old @steps and @has_checkpoint == old @has_checkpoint
+    @steps == old @steps
+      and identical(@sites, old @sites)
+      and @has_checkpoint == old @has_checkpoint
   }
 
   var is_skipped = false

@@ -1,16 +1,24 @@
-expect parse("alloc 0x7f00A0 48") == :alloc(0x7f00a0, 48)
-expect parse(" \talloc  17\t0x10 ") == :alloc(17, 16)
+expect parse("alloc 0x7f00A0 48") == :alloc(0x7f00a0, 48, "(none)")
+expect parse(" \talloc  17\t0x10 ") == :alloc(17, 16, "(none)")
 expect parse("free 0xffffffffffffffff") == :free(u64.max_value())
 expect parse("checkpoint") == :checkpoint("")
 expect parse("  checkpoint  after request #5 ") == :checkpoint("after request #5")
 expect parse(each("", " \t", "# alloc 1 2", "  #note")) is none
 
 expect parse(each("malloc 1 2", "checkpoints", "FREE 1")) fails :unknown_event
-expect parse(each("alloc", "alloc 1", "alloc 1 2 3")) fails :bad_alloc
+expect parse(each("alloc", "alloc 1")) fails :bad_alloc
 expect parse(each("free", "free 1 2")) fails :bad_free
 expect parse(each("free 0x", "free -1", "free +1", "free ff", "alloc 1 2k")) fails :bad_number
 expect parse(each("free 18446744073709551616", "free 0x10000000000000000")) fails :bad_number
 expect parse(concat(["checkpoint ", [0xff]])) fails :bad_label
+
+// A site is the rest of the line, whatever that looks like.
+expect parse("alloc 1 2 3") == :alloc(1, 2, "3")
+expect parse("\talloc  1 \t1 \t f(int,  é&) # 1 \r") == :alloc(1, 1, "f(int,  é&) # 1")
+expect parse("alloc 1 2 (nil)") == :alloc(1, 2, "(nil)")
+expect parse(each("alloc 1 2 (none)", "alloc 1 2 \r")) == parse("alloc 1 2")
+expect parse(concat([each("alloc 1 2 f", "alloc (nil) 2 f"), [0xff]])) fails :bad_site
+expect parse(each("alloc (nil) 1 2", "alloc (nil) 64 f g")) is none
 
 // A null pointer is spelled just so, is only an address, and excuses nothing else in its line.
 expect parse(each("free (nil)", " free\t(nil)\r", "alloc (nil) 0", "alloc (nil) 0xff")) is none
@@ -20,18 +28,18 @@ expect parse(
 ) fails :bad_number
 
 expect parse(each("alloc 1 (nil)", "alloc (nil) (nil)", "alloc (nil) -1")) fails :bad_number
-expect parse(each("alloc (nil)", "alloc (nil) 1 2")) fails :bad_alloc
+expect parse("alloc (nil)") fails :bad_alloc
 expect parse("free (nil) 1") fails :bad_free
 expect parse(each("free 0", "free 0x0")) == :free(0)
 expect parse("checkpoint (nil)") == :checkpoint("(nil)")
 
 test "any numbers read back, in either base" (address: u64, size: u64) {
-  expect parse("alloc {address} {size}") == :alloc(address, size)
-  expect parse("alloc 0x{address.hex(1)} 0x{size.hex(1)}") == :alloc(address, size)
+  expect parse("alloc {address} {size}") == :alloc(address, size, "(none)")
+  expect parse("alloc 0x{address.hex(1)} 0x{size.hex(1)}") == :alloc(address, size, "(none)")
 }
 
 test "a line with any byte in it is read or refused, and only a comment is skipped" {
-  var line = copy each(" alloc 0x1f 20", "free 31", " checkpoint a b").bytes
+  var line = copy each(" alloc 0x1f 20", "alloc 1 2 f g", "free 31", " checkpoint a b").bytes
   at = each(0..line.size)
   for byte in 0..256 {
     line[at] = u8(byte)
