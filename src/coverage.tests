@@ -1,4 +1,5 @@
 import ./heap { SimulatedHeap }
+import ./model { anywhere }
 
 type Small = Int where 0 <= it <= 20
 
@@ -8,7 +9,7 @@ test "the cells are those found a byte at a time" (pieces: List<(Small, Small, S
   var simulated = SimulatedHeap.new(), owners = List<Int?>()
   for (gap, extra, born) in pieces {
     owners.grow_by(gap, none)
-    simulated.add(Block { start: owners.size, size: extra + 1, asked: 0, born })
+    simulated.add(Block { start: owners.size, size: extra + 1, asked: 0, born, origin: anywhere })
     owners.grow_by(extra + 1, born)
   }
 
@@ -25,7 +26,7 @@ test "the cells are those found a byte at a time" (pieces: List<(Small, Small, S
 
 test "a block can fill the address space" {
   var simulated = SimulatedHeap.new()
-  simulated.add(Block { start: 0, size: capacity, asked: 0, born: 1 })
+  simulated.add(Block { start: 0, size: capacity, asked: 0, born: 1, origin: anywhere })
   expect cells_of(simulated.snapshot(1), 2, capacity)
     == [Cell { live_bytes: capacity, oldest: 1 }, Cell {}]
 }

@@ -1,9 +1,13 @@
 import ./heap { SimulatedHeap }
+import ./model { anywhere }
 
 // Each block is its start, its size and the bytes that were asked for.
 fn figures_of(blocks: [(Offset, Offset, Offset)]) -> Figures {
   var simulated = SimulatedHeap.new()
-  for (start, size, asked) in blocks { simulated.add(Block { start, size, asked, born: 1 }) }
+  for (start, size, asked) in blocks {
+    simulated.add(Block { start, size, asked, born: 1, origin: anywhere })
+  }
+
   of(simulated.snapshot(1))
 }
 

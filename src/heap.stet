@@ -1,5 +1,6 @@
 // The live blocks of the simulated heap, which starts at address 0.
 import sorted
+import ./sites { Site }
 import ./span { Span }
 
 // The address space. It's far more than any machine has, and leaves room for sums in an Int.
@@ -10,9 +11,12 @@ pub type Offset = Int where 0 <= it <= capacity
 // A number of allocations, which is how time is told. A trace is a List, so it can't have more.
 pub type Allocations = Int where 0 <= it <= 1 << 48
 
+// The alloc that made a block: the site that it names, and its line in the trace.
+pub data Origin { site: Site, line: Int }
+
 // `size` is what the block takes up, and `asked` is what the trace asked for. `born` is the
 // block's number among all allocations, from 1.
-pub data Block { start: Offset, size: Offset, asked: Offset, born: Allocations }
+pub data Block { start: Offset, size: Offset, asked: Offset, born: Allocations, origin: Origin }
   where size > 0 and asked <= size and start + size <= capacity
 
 pub fn Block.end(self) -> Offset { @start + @size }

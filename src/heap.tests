@@ -1,4 +1,8 @@
-fn block(start: Offset, size: Offset) -> Block { Block { start, size, asked: size, born: 1 } }
+import ./model { anywhere }
+
+fn block(start: Offset, size: Offset) -> Block {
+  Block { start, size, asked: size, born: 1, origin: anywhere }
+}
 
 test "blocks may touch, and the top follows the highest one" {
   var heap = SimulatedHeap.new()

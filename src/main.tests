@@ -2,7 +2,7 @@
 import random
 import server/scenarios { CommandResult, read_file, read_file_bytes, run_command, write_file }
 import ./heap { Block }
-import ./model { Placed, model_place }
+import ./model { Placed, anywhere, model_place }
 import ./palette { Shade }
 
 const sample = """
@@ -437,7 +437,11 @@ fn random_run(edit rng: random.Rng, placement: Placement) -> Expected {
       if found is none {
         born += 1
         (start, size, slab) = model_place(placement, live, asked)
-        live.push(Placed { address, block: Block { start, size, asked, born }, slab })
+        live.push(Placed {
+          address,
+          block: Block { start, size, asked, born, origin: anywhere },
+          slab,
+        })
       } else {
         expected.messages.push("{prefix} alloc at 0x{address}, which is still live")
       }

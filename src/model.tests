@@ -1,7 +1,10 @@
 // A slow model of placement, which keeps only the live blocks and searches among them.
-import ./heap { Block }
+import ./heap { Block, Origin }
 import ./placement { Placement }
 import ./trace { Address }
+
+// For the tests that don't care where a block came from.
+pub const anywhere = Origin { site: 0, line: 1 }
 
 pub data Placed { address: Address, block: Block, slab: Int? }
 

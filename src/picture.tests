@@ -1,4 +1,5 @@
 import ./heap { Block, SimulatedHeap }
+import ./model { anywhere }
 
 // At 16 bytes to a pixel, the curve's positions are these:
 //    0  1 14 15
@@ -8,7 +9,7 @@ import ./heap { Block, SimulatedHeap }
 test "blocks follow the curve, and a shared pixel shows its oldest block and how full it is" {
   var simulated = SimulatedHeap.new()
   for (start, size, born) in [(0, 48, 1), (80, 24, 10), (104, 8, 9), (143, 2, 10), (160, 12, 6)] {
-    simulated.add(Block { start, size, asked: size, born })
+    simulated.add(Block { start, size, asked: size, born, origin: anywhere })
   }
 
   picture = paint(simulated.snapshot(10), Scale { order: 2, bytes_per_pixel: 16, max_age: 9 })

@@ -1,7 +1,7 @@
 // Chooses each block's size and place.
 import ./free_space { FreeSpace }
 import ./gaps { Fit }
-import ./heap { Allocations, Block, Offset, capacity }
+import ./heap { Allocations, Block, Offset, Origin, capacity }
 import ./size_classes { SizeClasses, class_size }
 import ./span { Span, has_room }
 
@@ -83,7 +83,7 @@ pub fn Allocator.new(placement: Placement) -> Allocator {
 }
 
 // Returns none if the address space has no room for it.
-pub fn Allocator.place(edit self, request: u64, born: Allocations) -> Block? {
+pub fn Allocator.place(edit self, request: u64, born: Allocations, origin: Origin) -> Block? {
   claim @placement() == (old self).placement()
   claim (result is not none) == (old self).has_room(request)
   claim if result is none { identical(self, old self) }
@@ -91,6 +91,7 @@ pub fn Allocator.place(edit self, request: u64, born: Allocations) -> Block? {
     block.asked == request
       and block.size == @placement().block_size(block.asked)
       and block.born == born
+      and block.origin == origin
       and block.span().is_free((old self).taken())
       and (old self).is_next(block.span())
       and identical(@taken(), (old self).taken().with_key(block.span()))
@@ -102,7 +103,7 @@ pub fn Allocator.place(edit self, request: u64, born: Allocations) -> Block? {
     :by_class(classes) => classes.reserve(class_size(asked))
   }
 
-  Block { start: span.start, size: span.size, asked, born }
+  Block { start: span.start, size: span.size, asked, born, origin }
 }
 
 pub fn Allocator.release(edit self, block: Block) {

@@ -2,7 +2,7 @@
 part proofs/replay
 
 import sorted
-import ./heap { Allocations, Offset, SimulatedHeap, Snapshot }
+import ./heap { Allocations, Offset, Origin, SimulatedHeap, Snapshot }
 import ./placement { Allocator, Placement, max_slack }
 import ./span { Span }
 import ./trace { Address, Step, Trace }
@@ -69,7 +69,7 @@ pub spec fn Replay.is_free(self, span: Span) -> Bool {
   }
 }
 
-pub fn Replay.alloc(edit self, address: Address, size: u64) {
+pub fn Replay.alloc(edit self, address: Address, size: u64, origin: Origin) {
   // All that can stop it is running out of stack, or a count that passes 2^48.
   claim never panics except [
     "deep recursion",
@@ -105,6 +105,7 @@ pub fn Replay.alloc(edit self, address: Address, size: u64) {
     @block_of(address) is some(block)
       and (old self).is_free(block.span())
       and block.asked == size
+      and block.origin == origin
       and block.size == @allocator.placement().block_size(block.asked)
       and (old @allocator).is_next(block.span())
   }
@@ -122,7 +123,7 @@ pub fn Replay.alloc(edit self, address: Address, size: u64) {
 
   if @starts.has(address) { fail Refusal.still_live(address) }
   born = Allocations.of(@allocations + 1) else too_many_allocations()
-  block = @allocator.place(size, born) else fail Refusal.no_room(size)
+  block = @allocator.place(size, born, origin) else fail Refusal.no_room(size)
   prove every start: Int {
     if @heap.at(start) is some(live) { (old @allocator).taken().has(live.span()) }
   }
@@ -177,7 +178,7 @@ pub fn Replay.snapshot(self) -> Snapshot {
 // A checkpoint changes nothing.
 pub fn Replay.apply(edit self, step: Step) {
   match step.event {
-    :alloc(address, size, _) => @alloc(address, size)
+    :alloc(address, size, site) => @alloc(address, size, Origin { site, line: step.line })
     :free(address) => @free(address, step.line)
     :checkpoint(_) => {}
   }

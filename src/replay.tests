@@ -1,56 +1,75 @@
 import random
 import ./heap { Block, capacity }
-import ./model { Placed, classes, model_place, small_classes }
+import ./model { Placed, anywhere, classes, model_place, small_classes }
 
 test "a bad free says why, and an address can be used again" {
   var replay = Replay.new(each(Placement.all))
   expect replay.free(0xa0, 1) fails :never_allocated(0xa0)
-  replay.alloc(0xa0, 100)
+  replay.alloc(0xa0, 100, anywhere)
   expect replay.free(0xa8, 3) fails :never_allocated(0xa8)
-  expect replay.alloc(0xa0, 8) fails :still_live(0xa0)
+  expect replay.alloc(0xa0, 8, anywhere) fails :still_live(0xa0)
   replay.free(0xa0, 5)
   expect replay.free(0xa0, 6) fails :already_freed(0xa0, 5)
 
   // The refused lines didn't age anything.
-  replay.alloc(0xa0, 0)
-  expect replay.snapshot().blocks == [Block { start: 0, size: 16, asked: 0, born: 2 }]
+  replay.alloc(0xa0, 0, anywhere)
+  expect replay.snapshot().blocks
+    == [Block { start: 0, size: 16, asked: 0, born: 2, origin: anywhere }]
   replay.free(0xa0, 8)
   expect replay.free(0xa0, 9) fails :already_freed(0xa0, 8)
 }
 
+test "a block has the site and the line of its own alloc, and not of a refused or an earlier one" {
+  var trace = Trace.new(), replay = Replay.new(each(Placement.all))
+  for line in [
+    "alloc 1 8 old", "# note", "alloc 2 8", "free 1", "alloc 1 8 new", "alloc 2 8 late",
+  ] {
+    trace.add_line(line)
+  }
+
+  for step in trace.steps {
+    replay.apply(step) catch :still_live(_) {}
+  }
+
+  origins = replay.snapshot().blocks.map(block => block.origin)
+  expect origins.map(origin => "{trace.sites.name(origin.site)} {origin.line}")
+    == ["new 5", "(none) 3"]
+}
+
 test "a request with no room is refused, and leaves nothing behind" {
   var replay = Replay.new(each(Placement.all))
-  replay.alloc(1, 1)
+  replay.alloc(1, 1, anywhere)
   size = each(u64(capacity), u64(capacity) + 1, u64.max_value())
-  expect replay.alloc(2, size) fails :no_room(_)
+  expect replay.alloc(2, size, anywhere) fails :no_room(_)
   expect replay.free(2, 3) fails :never_allocated(2)
 
   replay.free(1, 4)
-  replay.alloc(2, u64(capacity))
-  expect replay.alloc(3, 0) fails :no_room(0)
-  expect replay.snapshot().blocks == [Block { start: 0, size: capacity, asked: capacity, born: 2 }]
+  replay.alloc(2, u64(capacity), anywhere)
+  expect replay.alloc(3, 0, anywhere) fails :no_room(0)
+  expect replay.snapshot().blocks
+    == [Block { start: 0, size: capacity, asked: capacity, born: 2, origin: anywhere }]
 }
 
 test "with the address space all but full, a request gets whatever room there is for it" {
   placement = each(Placement.all)
   var replay = Replay.new(placement)
-  replay.alloc(1, 16)
-  replay.alloc(2, u64(capacity - 16_384))
-  replay.alloc(3, 16)
+  replay.alloc(1, 16, anywhere)
+  replay.alloc(2, u64(capacity - 16_384), anywhere)
+  replay.alloc(3, 16, anywhere)
 
   // The last 16 KiB are a slab of the smallest class, which no other can use.
   if placement is :size_class {
-    expect replay.alloc(4, 17) fails :no_room(17)
+    expect replay.alloc(4, 17, anywhere) fails :no_room(17)
     replay.free(1, 5)
     replay.free(3, 6)
-    replay.alloc(4, 16_384)
+    replay.alloc(4, 16_384, anywhere)
   } else {
-    expect replay.alloc(4, 16_353) fails :no_room(16_353)
-    replay.alloc(4, 16_352)
+    expect replay.alloc(4, 16_353, anywhere) fails :no_room(16_353)
+    replay.alloc(4, 16_352, anywhere)
   }
 
   expect replay.snapshot().blocks.sum(block => block.size) == capacity
-  expect replay.alloc(5, 0) fails :no_room(0)
+  expect replay.alloc(5, 0, anywhere) fails :no_room(0)
 }
 
 // Takes each step in both the replay and the model.
@@ -67,14 +86,19 @@ fn Comparison.new(placement: Placement) -> Comparison {
 
 fn Comparison.alloc(edit self, address: Address, asked: Int) {
   if @live.any(each => each.address == address) {
-    expect @replay.alloc(address, u64(asked)) fails :still_live(_)
+    expect @replay.alloc(address, u64(asked), anywhere) fails :still_live(_)
     return
   }
 
-  expect @replay.alloc(address, u64(asked)) succeeds
+  expect @replay.alloc(address, u64(asked), anywhere) succeeds
   @born += 1
   (start, size, slab) = model_place(@placement, @live, asked)
-  @live.push(Placed { address, block: Block { start, size, asked, born: @born }, slab })
+  @live.push(Placed {
+    address,
+    block: Block { start, size, asked, born: @born, origin: anywhere },
+    slab,
+  })
+
   expect @replay.starts.get(address) == start
 }
 

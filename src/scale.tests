@@ -1,4 +1,5 @@
 import ./heap { Block, SimulatedHeap, capacity }
+import ./model { anywhere }
 
 // Returns the picture's side and its bytes per pixel.
 fn chosen(top: Offset, order: Order? = none, bytes_per_pixel: BytesPerPixel? = none) -> (Int, Int) {
@@ -23,8 +24,8 @@ expect chosen((1 << 24) + 16, bytes_per_pixel: 1) fails DoesNotFit { order: 12, 
 
 test "the extent outlasts the blocks that set it" {
   var simulated = SimulatedHeap.new(), extent = Extent {}
-  simulated.add(Block { start: 0, size: 16, asked: 16, born: 9 })
-  simulated.add(Block { start: 64, size: 16, asked: 16, born: 3 })
+  simulated.add(Block { start: 0, size: 16, asked: 16, born: 9, origin: anywhere })
+  simulated.add(Block { start: 64, size: 16, asked: 16, born: 3, origin: anywhere })
   extent.include(simulated.snapshot(10))
   _ = simulated.remove(64)
   extent.include(simulated.snapshot(11))
