@@ -9,6 +9,7 @@ import ./hilbert { Order }
 import ./picture
 import ./placement { Placement }
 import ./ppm
+import ./ranking { RowLimit }
 import ./replay { Checkpoint, Replay, is_checkpoint_of, replayed, snapshot_at }
 import ./report
 import ./scale { Extent, Scale }
@@ -25,10 +26,15 @@ data Options {
   format: Format = :svg,              // svg has a legend, and ppm is the bare map
   side: Side?,                        // pixels across the map; chosen to fit unless you say
   bytes_per_pixel: BytesPerPixel?,    // chosen to fit unless you say
+  sites: RowLimit?,                   // list the N sites that pin the most at each checkpoint
 }
 
 Options is cli.Cli {
-  trace as "TRACE", placement as "-p --placement", out as "-o --out DIR", format as "-f --format"
+  trace as "TRACE",
+  placement as "-p --placement",
+  out as "-o --out DIR",
+  format as "-f --format",
+  sites as "--sites N"
 }
 
 type Format = svg | ppm
@@ -151,7 +157,7 @@ fn warn_of_old_pictures(next: Path) {
 fn show_checkpoints(trace: Trace, chosen: Scale, folder: Path, options: Options) -> u8 {
   proved require chosen.can_show_all(trace, options.placement)
 
-  var replay = Replay.new(options.placement), number = 0
+  var replay = Replay.new(options.placement), number = 0, sections = ""
   var exit_code: u8 = if trace.unended?.is_skipped == true { exit_refused_lines } else { 0 }
   for at, step in trace.steps {
     // This replay follows the one that chose the scale, so it takes the same snapshots.
@@ -168,9 +174,13 @@ fn show_checkpoints(trace: Trace, chosen: Scale, folder: Path, options: Options)
       prove identical(snapshot_at(trace, options.placement, at), checkpoint.snapshot)
       save_picture(checkpoint, chosen, folder, options)
       io.write_stdout(report.row(checkpoint))
+      if options.sites is some(limit) {
+        sections.add(report.sites_section(checkpoint, trace.sites, limit))
+      }
     }
   }
 
+  io.write_stdout(sections)
   warn_of_old_pictures(picture_path(folder, number + 1, options))
   exit_code
 }

@@ -1,10 +1,14 @@
-// The table that's printed, with a row for each checkpoint. Its sizes are exact bytes.
+// What's printed: a table with a row for each checkpoint, and then any sections on their sites. The
+// sizes are exact bytes.
 import printf
 import ./figures
 import ./hilbert
 import ./placement { Placement }
+import ./ranking { RowLimit }
 import ./replay { Checkpoint }
 import ./scale { Scale }
+import ./shares
+import ./sites { Sites }
 
 pub fn settings(placement: Placement, scale: Scale) -> Text {
   side = hilbert.side(scale.order)
@@ -31,6 +35,40 @@ pub fn row(checkpoint: Checkpoint) -> Text {
 }
 
 fn line(number: Str, cells: [Text], label: Str) -> Text {
-  columns = cells.map(cell => cell.pad_start(11)).join(" ")
-  "{number.pad_start(3)} {columns}  {label}".trim_end() + "\n"
+  "{number.pad_start(3)} {columns(cells, label)}"
+}
+
+fn columns(cells: [Text], label: Str) -> Text {
+  "{cells.map(cell => cell.pad_start(11)).join(" ")}  {label}".trim_end() + "\n"
+}
+
+pub fn sites_section(checkpoint: Checkpoint, sites: Sites, limit: RowLimit) -> Text {
+  var section = "\nsites at checkpoint {checkpoint.number}"
+  if not checkpoint.label.is_empty() {
+    section.add(": {printf.replace_control_chars(checkpoint.label)}")
+  }
+
+  titles: List<Text> = ["pins", "own pages", "live", "padding", "blocks", "worst line"]
+  section.add("\n{columns(titles, "site")}")
+
+  ranked = ranking.of(checkpoint.snapshot, sites, limit)
+  own_pages = shares.own_pages(checkpoint.snapshot, ranked.left_over)
+  for share in ranked.rows {
+    numbers = [
+      share.pins,
+      own_pages[share.owner],
+      share.live,
+      share.padding,
+      share.blocks,
+      share.worst_line,
+    ]
+    name = match share.owner {
+      :site(site) => printf.replace_control_chars(sites.name(site))
+      :left_over => "({ranked.left_over.size} more)"
+    }
+
+    section.add(columns(numbers.map(number => "{number}"), name))
+  }
+
+  section
 }
