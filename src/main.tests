@@ -1,8 +1,8 @@
 // These tests run the real main on a simulated machine.
 import random
 import server/scenarios { CommandResult, read_file, read_file_bytes, run_command, write_file }
-import ./heap { Block }
-import ./model { Placed, anywhere, model_place }
+import ./heap { Block, Origin }
+import ./model { Placed, model_place }
 import ./palette { Shade }
 
 const sample = """
@@ -350,23 +350,70 @@ test "the pictures are SVG unless PPM is asked for, and a label can't add markup
   })
 }
 
-// The heap at a checkpoint, with the age of each byte's block, or none for a free byte.
-data Seen { ages: List<Int?>, live: Int }
+// In the model, a block's site is its place in this list.
+const site_names: List<Text> = ["(none)", "b", "a", "B", "a  b", "é"]
+
+// The heap at a checkpoint, with the age and the site of each byte's block, or none for a free
+// byte.
+data Seen { ages: List<Int?>, sites: List<Int?>, blocks: List<Block>, live: Int }
 
 fn seen_now(live: [Placed], allocations: Int) -> Seen {
-  var ages = List<Int?>()
-  for block in live.map(each => each.block).sorted_by(block => block.start) {
+  var ages = List<Int?>(), sites = List<Int?>()
+  blocks = live.map(each => each.block).sorted_by(block => block.start)
+  for block in blocks {
     ages.grow_to(block.start, none)
     ages.grow_by(block.size, allocations - block.born)
+    sites.grow_to(block.start, none)
+    sites.grow_by(block.size, Int(block.origin.site))
   }
 
-  Seen { ages, live: live.sum(each => each.block.asked) }
+  Seen { ages, sites, blocks, live: live.sum(each => each.block.asked) }
 }
 
 fn Seen.row(self, number: Int) -> Text {
   runs = @ages.chunks_by(age => age is none).filter(run => run[0] is none).map(run => run.size)
   (top, padding) = (@ages.size, @ages.count(age => age is not none) - @live)
   "{number} {top} {@live} {top - @live} {padding} {runs.size} {runs.max() else 0}"
+}
+
+fn Seen.free_bytes_below(self, block: Block) -> Int {
+  var count = 0
+  while count < block.start and @sites[block.start - count - 1] is none { count += 1 }
+  count
+}
+
+// The figures of a row that stands for these sites.
+fn Seen.share(self, sites: [Int]) -> [Int; 6] {
+  blocks = @blocks.filter(block => sites.has(block.origin.site))
+  runs = blocks.map(block => @free_bytes_below(block))
+  worst = runs.find(runs.max() else 0) else panic("a row has a block")
+  own_pages = @sites.chunks(4096).list().count(page => {
+    page.any(byte => byte is not none) and page.all(byte => sites.has(byte else return true))
+  })
+
+  live = blocks.sum(block => block.asked)
+  padding = blocks.sum(block => block.size) - live
+  [runs.sum(), 4096 * own_pages, live, padding, blocks.size, blocks[worst].origin.line]
+}
+
+fn Seen.section(self, number: Int, limit: Int) -> Text {
+  ranked = Set.of(@blocks.map(block => Int(block.origin.site))).keys().sorted_by(site => {
+    [pins, _, live, _, _, _] = @share([site])
+    (-pins, -live, copy site_names[site].bytes)
+  })
+
+  var listed = ranked.first_items(limit).map(site => (@share([site]), copy site_names[site]))
+  if ranked.size > limit {
+    listed.push((@share(ranked[limit..]), "({ranked.size - limit} more)"))
+  }
+
+  var section = "\nsites at checkpoint {number}\n"
+    + "       pins   own pages        live     padding      blocks  worst line  site\n"
+  for (numbers, name) in listed {
+    section.add("{numbers.map(figure => "{figure}".pad_start(11)).join(" ")}  {name}\n")
+  }
+
+  section
 }
 
 // The curve as it's usually published, from the smallest squares up.
@@ -420,7 +467,7 @@ fn random_run(edit rng: random.Rng, placement: Placement) -> Expected {
       expected.lines.push("checkpoint")
       expected.checkpoints.push(seen_now(live, born))
     } else if kind == 0 {
-      expected.lines.push(["", "# a comment", "free (nil)", "alloc (nil) 64"][rng.below(4)])
+      expected.lines.push(["", "# a comment", "free (nil)", "alloc (nil) 64 a"][rng.below(4)])
     } else if kind <= 4 {
       expected.lines.push("free {address}")
       if found is some(at) {
@@ -433,13 +480,15 @@ fn random_run(edit rng: random.Rng, placement: Placement) -> Expected {
       }
     } else {
       asked = rng.below(largest)
-      expected.lines.push("alloc {address} {asked}")
+      site = rng.below(site_names.size)
+      name = if site == 0 and rng.below(2) == 0 { "" } else { site_names[site][..] }
+      expected.lines.push("alloc {address} {asked} {name}".trim_end())
       if found is none {
         born += 1
         (start, size, slab) = model_place(placement, live, asked)
         live.push(Placed {
           address,
-          block: Block { start, size, asked, born, origin: anywhere },
+          block: Block { start, size, asked, born, origin: Origin { site, line } },
           slab,
         })
       } else {
@@ -481,6 +530,42 @@ test "the figures, messages and pictures are those found a byte at a time" (
       expect rows(result)[at] == seen.row(at + 1)
       expect read_file_bytes("maps/{placement.title}-000{at + 1}.ppm")
         == seen.picture(side, bytes_per_pixel, max_age)
+    }
+  })
+}
+
+test "the sites' sections are those found a byte at a time" (placement: Placement, seed: u64)
+    with scenarios {
+  var rng = random.new(seed)
+  expected = random_run(edit rng, placement)
+  limit = 1 + rng.below(site_names.size)
+  with_tool(() => {
+    command = "- -p {placement.title} -f ppm --side 1"
+    input = expected.lines.join("\n") + "\n"
+    without = run_command(command, input: input)
+    var stdout = copy without.stdout
+    for at, seen in expected.checkpoints { stdout.add(seen.section(at + 1, limit)) }
+    expect run_command("{command} --sites {limit}", input: input)
+      == CommandResult { ..without, stdout }
+  })
+}
+
+test "naming sites changes no figure and no unmarked picture" (
+  placement: Placement,
+  format: Format,
+  seed: u64,
+) with scenarios {
+  var rng = random.new(seed)
+  named = random_run(edit rng, placement).lines
+  unnamed = named.map(line => line.words().list().first_items(3).join(" "))
+  with_tool(() => {
+    command = "- -p {placement.title} -f {format.name} --side 8"
+    expect run_command("{command} -o named", input: named.join("\n") + "\n")
+      == run_command("{command} -o unnamed", input: unnamed.join("\n") + "\n")
+    for number in 1..=3 {
+      name = "{placement.title}-000{number}.{format.name}"
+      picture = read_file_bytes("unnamed/{name}") else panic("{name} wasn't saved")
+      expect read_file_bytes("named/{name}") == picture
     }
   })
 }
