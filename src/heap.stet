@@ -110,6 +110,11 @@ pub fn Snapshot.top(self) -> Offset {
   if @blocks.last() is some(highest) { highest.end() } else { 0 }
 }
 
+// The same moment, with only the blocks of one site.
+pub fn Snapshot.only(self, site: Site) -> Snapshot {
+  Snapshot { blocks: @blocks.filter(block => block.origin.site == site), now: @now }
+}
+
 // A block's age is the number of allocations that have been made since its own.
 pub fn Snapshot.age(self, born: Allocations) -> Allocations { @now - born }
 

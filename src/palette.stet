@@ -11,7 +11,8 @@ pub type AgeStep = Int where 0 <= it <= max_age_step
 // How much of a pixel is live, in whole thirds.
 pub type Fill = Int where 0 <= it <= full
 
-pub type Shade = above_top | gap | live(AgeStep, Fill)
+// When a site is marked, a pixel whose live bytes are all from others is `other_site`.
+pub type Shade = above_top | gap | live(AgeStep, Fill) | other_site
 
 // The step is the square root of the age's share of the greatest, scaled up and rounded down.
 pub spec fn is_step_of(step: AgeStep, age: Int, max_age: Int) -> Bool {
@@ -46,6 +47,7 @@ fn Shade.color(self) -> Rgb {
     :above_top => srgb(0x050609)
     :gap => srgb(0x1b1e2b)
     :live(age, fill) => age_color(age) * light_by_fill[fill]
+    :other_site => srgb(0x585858)
   }
 }
 

@@ -15,6 +15,18 @@ test "gaps are dark, and every live shade is bright and unlike the others" {
   }
 }
 
+test "other sites are a plain gray, far from a gap and from every color of a marked site" {
+  [red, green, blue] = Shade.other_site.bytes()
+  expect red == green and green == blue
+  expect brightness(:other_site) > 2 * brightness(:gap)
+
+  for age in 0..=max_age_step {
+    channels = Shade.live(age, full).bytes()
+    expect brightness(:live(age, full)) > brightness(:other_site) + 100
+    expect (channels.max() else 0) - (channels.min() else 0) > 80
+  }
+}
+
 test "an older block is never given a younger color" {
   max_age = each(1, 7, 5000)
   expect age_step(0, max_age) == 0 and age_step(max_age, max_age) == max_age_step

@@ -4,6 +4,7 @@ import ./heap { Block, Snapshot }
 import ./hilbert { Pixel, position_of }
 import ./palette { Shade, age_step, full, is_step_of }
 import ./scale { Scale }
+import ./sites { Site }
 
 // The rows go from the top down, so a pixel's shade is `rows[y][x]`.
 pub data Picture { rows: List<List<Shade>> }
@@ -24,6 +25,7 @@ spec fn is_shade_at(shade: Shade, snapshot: Snapshot, scale: Scale, position: In
   match shade {
     :above_top => not is_below_top
     :gap => is_below_top and not is_covered(snapshot, scale, position)
+    :other_site => false
     :live(step, fill) => fill
         == 3 * live_bytes_at(snapshot.blocks, position, scale.bytes_per_pixel)
           / scale.bytes_per_pixel
@@ -86,4 +88,26 @@ fn shade_of(cell: Cell, snapshot: Snapshot, scale: Scale) -> Shade {
     age_step(snapshot.age(cell.oldest), scale.max_age),
     cell.live_bytes * full / scale.bytes_per_pixel,
   )
+}
+
+// Picks out one site. Its pixels are never dimmed, and take no color from any other site's blocks.
+pub fn paint_marked(snapshot: Snapshot, scale: Scale, site: Site) -> Picture {
+  proved require scale.can_show(snapshot)
+
+  var picture = paint(snapshot, scale)
+  marked = snapshot.only(site)
+  cells = cells_of(marked, hilbert.length(scale.order), scale.bytes_per_pixel)
+  for y, edit row in picture.rows {
+    for x, edit shade in row {
+      if shade is not :live(_, _) { continue }
+      cell = cells[position_of(scale.order, Pixel { x, y })]
+      shade = if cell.live_bytes == 0 {
+        :other_site
+      } else {
+        :live(age_step(marked.age(cell.oldest), scale.max_age), full)
+      }
+    }
+  }
+
+  picture
 }

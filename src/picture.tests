@@ -1,4 +1,4 @@
-import ./heap { Block, SimulatedHeap }
+import ./heap { Block, Origin, SimulatedHeap }
 import ./model { anywhere }
 
 // At 16 bytes to a pixel, the curve's positions are these:
@@ -19,6 +19,24 @@ test "blocks follow the curve, and a shared pixel shows its oldest block and how
     [:gap, :gap, :live(0, 0), :above_top],
     [:live(0, 3), :live(21, 3), :live(0, 0), :live(42, 2)],
   ]
+}
+
+test "a marked site's pixels are full, and have its own oldest block's age" {
+  var simulated = SimulatedHeap.new()
+  for (start, size, born, site) in [(0, 4, 1, 0), (4, 4, 10, 1), (8, 9, 9, 1), (20, 13, 1, 0)] {
+    simulated.add(Block { start, size, asked: size, born, origin: Origin { site, line: 1 } })
+  }
+
+  snapshot = simulated.snapshot(10)
+  scale = Scale { order: 1, bytes_per_pixel: 16, max_age: 9 }
+  expect paint_marked(snapshot, scale, 1).rows
+    == [[:live(21, 3), :above_top], [:live(21, 3), :other_site]]
+  expect paint_marked(snapshot, scale, 0).rows
+    == [[:live(63, 3), :above_top], [:live(63, 3), :live(63, 3)]]
+
+  // A site may have no live block at some of a run's checkpoints.
+  expect paint_marked(snapshot, scale, 2).rows
+    == [[:other_site, :above_top], [:other_site, :other_site]]
 }
 
 test "an empty heap is all above the top" {
