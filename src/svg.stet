@@ -14,9 +14,20 @@ const panel_width = 320
 const page_width = 1448
 const page_height = 1136
 
-pub fn encode(picture: Picture, title: Str, subtitle: Str, found: Figures, scale: Scale) -> Text {
+// The width of a letter in the usual monospace fonts, as a share of the font's size.
+const monospace_width = 0.61
+
+pub fn encode(
+  picture: Picture,
+  title: Str,
+  subtitle: Str,
+  found: Figures,
+  scale: Scale,
+  marked: Str? = none,
+) -> Text {
   // The page grows with a large map, since a block that's under one screen pixel can't be seen.
   zoom = max(picture.rows.size / map_size, 1)
+  footer: Html = if marked is some(name) { marked_site(name) } else { "" }
   page: Html = """
     <svg xmlns="http://www.w3.org/2000/svg" width="{zoom * page_width}" height="{zoom * page_height}" viewBox="0 0 {page_width} {page_height}" style="background: #0e1017" font-family="sans-serif" font-size="17" fill="#9aa3b8">
     <rect width="{page_width}" height="{page_height}" fill="#0e1017"/>
@@ -24,8 +35,8 @@ pub fn encode(picture: Picture, title: Str, subtitle: Str, found: Figures, scale
     <text x="32" y="65">{subtitle}</text>
     <g transform="translate(32 80)">{map(picture)}</g>
     <g transform="translate(1096 96)">{figure_list(found)}</g>
-    <g transform="translate(1096 480)">{legend(scale)}</g>
-    <g transform="translate(1096 730)">{address_key(scale)}</g>
+    <g transform="translate(1096 480)">{legend(scale, is_marked: marked is not none)}</g>
+    <g transform="translate(1096 730)">{address_key(scale)}</g>{footer}
     </svg>
 
     """
@@ -91,26 +102,48 @@ fn figure_list(found: Figures) -> Html {
   Html.join(items)
 }
 
-// A row of the ramp for each fill, from a full pixel down.
-fn legend(scale: Scale) -> Html {
-  width = panel_width / (max_age_step + 1)
+// A line below the map. A demangled C++ name can be very long, so it shrinks to fit the page.
+fn marked_site(name: Str) -> Html {
+  text = "Marked site: {name}"
+  font_size = min(17.0, F64(page_width - 64) / (monospace_width * F64(text.char_count())))
+  "<text x='32' y='1126' font-family='monospace' font-size='{font_size.to_fixed(2)}' fill='#eef1f8' xml:space='preserve'>{text}</text>"
+}
+
+// A row of the ramp for each fill, from a full pixel down. A marked site's pixels are all full.
+fn legend(scale: Scale, is_marked: Bool) -> Html {
+  least_fill = if is_marked { full } else { 0 }
+  (width, height) = (panel_width / (max_age_step + 1), 48 / (full - least_fill + 1))
   var swatches = List<Html>()
-  for fill in 0..=full {
+  for fill in least_fill..=full {
     for age in 0..=max_age_step {
       swatches.push("""
-        <rect x="{age * width}" y="{14 + 12 * (full - fill)}" width="{width}" height="12" fill="{color(:live(age, fill))}"/>
+        <rect x="{age * width}" y="{14 + height * (full - fill)}" width="{width}" height="{height}" fill="{color(:live(age, fill))}"/>
         """)
     }
   }
 
+  title = if is_marked {
+    "Age of marked blocks, in allocations"
+  } else {
+    "Age, counted in allocations"
+  }
+
+  note: Html = if is_marked {
+    """
+      <rect y="102" width="24" height="24" fill="{color(:other_site)}" stroke="#343a4f"/><text x="36" y="120">Gray: only other sites' blocks</text>
+      """
+  } else {
+    `<text y="116">A dimmer pixel is partly free.</text>`
+  }
+
   // The ramp goes by the square root of age, so its middle is a quarter of the greatest.
   """
-    <text>Age, counted in allocations</text>
+    <text>{title}</text>
     <g shape-rendering="crispEdges">{swatches}</g>
     <text y="84">0</text>
     <text x="{panel_width / 2}" y="84" text-anchor="middle">{(scale.max_age / 4).with_commas()}</text>
     <text x="{panel_width}" y="84" text-anchor="end">{scale.max_age.with_commas()}</text>
-    <text y="116">A dimmer pixel is partly free.</text>
+    {note}
     <rect y="140" width="24" height="24" fill="{color(:gap)}" stroke="#343a4f"/><text x="36" y="158">Free</text>
     <rect x="120" y="140" width="24" height="24" fill="{color(:above_top)}" stroke="#343a4f"/><text x="156" y="158">Above the top</text>
     """

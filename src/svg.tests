@@ -55,6 +55,33 @@ test "the panel gives the figures, the ages and the addresses" {
       + "How addresses run|0 B|2.0 KiB|4.0 KiB|6.0 KiB"
 }
 
+test "a marked page names its site, and its legend has the gray and no dimmed color" {
+  scale = Scale { order: 4, bytes_per_pixel: 32, max_age: 8000 }
+  page = encode(Picture { rows: [[:gap]] }, "a", "b", some_figures, scale, "cache_put")
+  expect words_of(page).ends_with(
+    "48 B|Age of marked blocks, in allocations|0|2,000|8,000|Gray: only other sites' blocks|"
+      + "Free|Above the top|How addresses run|0 B|2.0 KiB|4.0 KiB|6.0 KiB|Marked site: cache_put"
+  )
+
+  expect page.contains(color(:other_site))
+  for age in 0..=max_age_step {
+    for fill in 0..=full {
+      expect page.contains(color(:live(age, fill))) == (fill == full)
+    }
+  }
+}
+
+test "a marked site's name can't add markup or break the XML, and a long one is whole" {
+  scale = Scale { order: 0, bytes_per_pixel: 1, max_age: 0 }
+  (name, written) = each(
+    ("f<T>(a  &b)</text>", "f&lt;T&gt;(a  &amp;b)&lt;/text&gt;"),
+    ("é\u{1}\u{ffff}", "é\u{fffd}\u{fffd}"),
+  )
+
+  page = encode(Picture { rows: [[:gap]] }, "", "", some_figures, scale, name.repeat(100))
+  expect page.contains(">Marked site: {written.repeat(100)}</text>")
+}
+
 test "the key can be drawn at the extremes of scale" {
   scale = Scale { order: each(0, 12), bytes_per_pixel: each(1, capacity), max_age: 0 }
   expect address_key(scale).text().contains(">0 B<")
