@@ -110,6 +110,10 @@ pub fn Snapshot.top(self) -> Offset {
   if @blocks.last() is some(highest) { highest.end() } else { 0 }
 }
 
+pub fn Snapshot.has_site(self, site: Site) -> Bool {
+  @blocks.any(block => block.origin.site == site)
+}
+
 // The same moment, with only the blocks of one site.
 pub fn Snapshot.only(self, site: Site) -> Snapshot {
   Snapshot { blocks: @blocks.filter(block => block.origin.site == site), now: @now }

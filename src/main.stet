@@ -2,6 +2,7 @@
 import cli
 import file_details
 import io
+import system
 import ./coverage { BytesPerPixel }
 import ./figures
 import ./heap { Snapshot }
@@ -13,6 +14,7 @@ import ./ranking { RowLimit }
 import ./replay { Checkpoint, Replay, is_checkpoint_of, replayed, snapshot_at }
 import ./report
 import ./scale { Extent, Scale }
+import ./sites { Site }
 import ./svg
 import ./trace { BadLine, Trace }
 
@@ -27,6 +29,7 @@ data Options {
   side: Side?,                        // pixels across the map; chosen to fit unless you say
   bytes_per_pixel: BytesPerPixel?,    // chosen to fit unless you say
   sites: RowLimit?,                   // list the N sites that pin the most at each checkpoint
+  mark: cli.AnyText?,                 // color only this site's blocks, and make the rest gray
 }
 
 Options is cli.Cli {
@@ -34,7 +37,8 @@ Options is cli.Cli {
   placement as "-p --placement",
   out as "-o --out DIR",
   format as "-f --format",
-  sites as "--sites N"
+  sites as "--sites N",
+  mark as "--mark SITE"
 }
 
 type Format = svg | ppm
@@ -84,7 +88,25 @@ fn read_trace(path: Path?) -> Trace {
 
 fn complain(message: Str) { io.print_error("heapmap: {message}") }
 
-fn choose_scale(trace: Trace, options: Options) -> Scale {
+// The site that the pictures pick out.
+data Mark { site: Site, name: Text }
+
+fn never_live(name: Str) -> Failure {
+  Failure {
+    exit_code: exit_bad_input,
+    message: "no checkpoint has a live block from the site \"{name}\"",
+  }
+}
+
+fn find_mark(trace: Trace, options: Options) -> Mark? {
+  argument = (try options.mark).text()
+  name = system.raw_name_bytes(argument).into_text() else fail never_live(argument)
+  site = trace.sites.find(name) else fail never_live(name)
+  Mark { site, name }
+}
+
+// The replay that finds the scale also finds whether there's anything to mark.
+fn choose_scale(trace: Trace, mark: Mark?, options: Options) -> Scale {
   claim if succeeds { result.can_show_all(trace, options.placement) }
 
   // The reddest color is some block's.
@@ -95,7 +117,9 @@ fn choose_scale(trace: Trace, options: Options) -> Scale {
     }
   }
 
-  extent = Extent.of(trace, options.placement)
+  extent = Extent.of(trace, options.placement, mark?.site)
+  if mark is some(wanted) and not extent.has_marked { fail never_live(wanted.name) }
+
   order = if options.side is some(side) { order_of(side) } else { none }
   scale.choose(extent, order, options.bytes_per_pixel) catch e {
     side = hilbert.side(e.order)
@@ -107,10 +131,15 @@ fn choose_scale(trace: Trace, options: Options) -> Scale {
   }
 }
 
-fn draw(checkpoint: Checkpoint, chosen: Scale, options: Options) -> List<u8> {
+fn draw(checkpoint: Checkpoint, chosen: Scale, mark: Mark?, options: Options) -> List<u8> {
   proved require chosen.can_show(checkpoint.snapshot)
 
-  painted = picture.paint(checkpoint.snapshot, chosen)
+  painted = if mark?.site is some(site) {
+    picture.paint_marked(checkpoint.snapshot, chosen, site)
+  } else {
+    picture.paint(checkpoint.snapshot, chosen)
+  }
+
   match options.format {
     :ppm => ppm.encode(painted)
     :svg => {
@@ -121,7 +150,8 @@ fn draw(checkpoint: Checkpoint, chosen: Scale, options: Options) -> List<u8> {
       }
 
       subtitle = report.settings(options.placement, chosen)
-      svg.encode(painted, title, subtitle, figures.of(checkpoint.snapshot), chosen).into_bytes()
+      found = figures.of(checkpoint.snapshot)
+      svg.encode(painted, title, subtitle, found, chosen, mark?.name).into_bytes()
     }
   }
 }
@@ -130,7 +160,13 @@ fn picture_path(folder: Path, number: Int, options: Options) -> Path {
   "{folder}/{options.placement.title}-{number.zero_pad(4)}.{options.format.name}"
 }
 
-fn save_picture(checkpoint: Checkpoint, chosen: Scale, folder: Path, options: Options) {
+fn save_picture(
+  checkpoint: Checkpoint,
+  chosen: Scale,
+  mark: Mark?,
+  folder: Path,
+  options: Options,
+) {
   proved require chosen.can_show(checkpoint.snapshot)
 
   path = picture_path(folder, checkpoint.number, options)
@@ -138,7 +174,7 @@ fn save_picture(checkpoint: Checkpoint, chosen: Scale, folder: Path, options: Op
     fail Failure { exit_code: exit_bad_input, message: "a picture would overwrite the trace" }
   }
 
-  io.save(path, draw(checkpoint, chosen, options), durable: false)
+  io.save(path, draw(checkpoint, chosen, mark, options), durable: false)
 }
 
 // The run's work is done by now, so a failure to look is only reported.
@@ -154,7 +190,13 @@ fn warn_of_old_pictures(next: Path) {
 }
 
 // Replays the trace again, and shows each checkpoint. Returns the exit code.
-fn show_checkpoints(trace: Trace, chosen: Scale, folder: Path, options: Options) -> u8 {
+fn show_checkpoints(
+  trace: Trace,
+  chosen: Scale,
+  mark: Mark?,
+  folder: Path,
+  options: Options,
+) -> u8 {
   proved require chosen.can_show_all(trace, options.placement)
 
   var replay = Replay.new(options.placement), number = 0, sections = ""
@@ -172,7 +214,7 @@ fn show_checkpoints(trace: Trace, chosen: Scale, folder: Path, options: Options)
       number += 1
       checkpoint = Checkpoint { number, label, snapshot: replay.snapshot() }
       prove identical(snapshot_at(trace, options.placement, at), checkpoint.snapshot)
-      save_picture(checkpoint, chosen, folder, options)
+      save_picture(checkpoint, chosen, mark, folder, options)
       io.write_stdout(report.row(checkpoint))
       if options.sites is some(limit) {
         sections.add(report.sites_section(checkpoint, trace.sites, limit))
@@ -189,12 +231,13 @@ fn run(options: Options) -> u8 {
   trace = read_trace(options.trace.path())
   if trace.unended is some(last) { complain("line {last.line}: {last.message()}") }
 
-  chosen = choose_scale(trace, options)
+  mark = find_mark(trace, options)
+  chosen = choose_scale(trace, mark, options)
   folder: Path = if options.out is some(out) { out.path() } else { "maps" }
   {
     io.make_folders(folder)
     io.write_stdout(report.header(options.placement, chosen))
-    show_checkpoints(trace, chosen, folder, options)
+    show_checkpoints(trace, chosen, mark, folder, options)
   } catch io.Error(e) {
     fail Failure { exit_code: exit_output_lost, message: "{e}" }
   }

@@ -1,5 +1,6 @@
 // These tests run the real main on a simulated machine.
 import random
+import shlex
 import server/scenarios { CommandResult, read_file, read_file_bytes, run_command, write_file }
 import ./heap { Block, Origin }
 import ./model { Placed, model_place }
@@ -432,17 +433,31 @@ fn textbook_pixel(side: Int, position: Int) -> (Int, Int) {
   (x, y)
 }
 
-fn Seen.picture(self, side: Int, bytes_per_pixel: Int, max_age: Int) -> List<u8> {
+fn Seen.picture(
+  self,
+  side: Int,
+  bytes_per_pixel: Int,
+  max_age: Int,
+  marked: Int? = none,
+) -> List<u8> {
   var shades = List.filled(side * side, Shade.above_top)
   for position, bytes in @ages.chunks(bytes_per_pixel) {
     (x, y) = textbook_pixel(side, position)
     ages = bytes.filter_map(age => age)
-    shades[y * side + x] = if ages.max() is some(oldest) {
+    var colored = List<Int>()
+    for at, byte in bytes {
+      is_colored = marked is none or @sites[position * bytes_per_pixel + at] == marked
+      if is_colored and byte is some(age) { colored.push(age) }
+    }
+
+    shades[y * side + x] = if colored.max() is some(oldest) {
       var step = 0
       while oldest > 0 and (step + 1) * (step + 1) * max_age <= 63 * 63 * oldest { step += 1 }
-      :live(step, 3 * ages.size / bytes_per_pixel)
-    } else {
+      :live(step, if marked is none { 3 * ages.size / bytes_per_pixel } else { 3 })
+    } else if ages.is_empty() {
       :gap
+    } else {
+      :other_site
     }
   }
 
@@ -547,6 +562,36 @@ test "the sites' sections are those found a byte at a time" (placement: Placemen
     for at, seen in expected.checkpoints { stdout.add(seen.section(at + 1, limit)) }
     expect run_command("{command} --sites {limit}", input: input)
       == CommandResult { ..without, stdout }
+  })
+}
+
+test "marked pictures are those found a byte at a time, and nothing printed changes" (
+  placement: Placement,
+  seed: u64,
+) with scenarios {
+  var rng = random.new(seed)
+  expected = random_run(edit rng, placement)
+  top = expected.checkpoints.map(seen => seen.ages.size).max() else 0
+  max_age = expected.checkpoints.flat_map(seen => seen.ages.filter_map(age => age)).max() else 0
+  side = 1 << rng.below(6)
+  bytes_per_pixel = max(top.ceil_div(side * side), 1) + rng.below(3)
+  site = rng.below(site_names.size)
+
+  with_tool(() => {
+    command =
+      "- -p {placement.title} -f ppm --side {side} --bytes-per-pixel {bytes_per_pixel} --sites 2"
+    input = expected.lines.join("\n") + "\n"
+    result = run_command("{command} --mark '{site_names[site]}'", input: input)
+    if not expected.checkpoints.any(seen => seen.sites.has(site)) {
+      expect result == CommandResult { exit_code: 2, stderr: nothing_to_mark(site_names[site]) }
+      return
+    }
+
+    expect result == run_command("{command} -o unmarked", input: input)
+    for at, seen in expected.checkpoints {
+      expect read_file_bytes("maps/{placement.title}-000{at + 1}.ppm")
+        == seen.picture(side, bytes_per_pixel, max_age, site)
+    }
   })
 }
 
@@ -765,5 +810,72 @@ test "a section can't send control characters to the terminal" with scenarios {
       run_command("- --sites 1", input: "alloc 1 16 f\u{1b}[2J\rg\ncheckpoint a\u{1b}[2J\n").stdout
     expect printed.lines()[4] == "sites at checkpoint 1: a\u{fffd}[2J"
     expect printed.ends_with("  f\u{fffd}[2J\u{fffd}g\n")
+  })
+}
+
+test "a site can be marked while the sites are listed" with scenarios {
+  with_tool(() => {
+    expect run_command("- --mark cache_put --sites 1 -f ppm", input: pinned_by_cache)
+      == CommandResult {
+        stdout: """
+          first-fit, 64 by 64 pixels of 8 bytes
+            #         top        live  above live     padding   free runs largest run  checkpoint
+            1       30176       30148          28          28           0           0  busy
+            2       30176         148       30028          28           2       20000
+
+          sites at checkpoint 1: busy
+                 pins   own pages        live     padding      blocks  worst line  site
+                    0       20480       30000           0           2           2  read_request
+                    0           0         148          28           3           1  (2 more)
+
+          sites at checkpoint 2
+                 pins   own pages        live     padding      blocks  worst line  site
+                30000        8192          48          16           2           5  cache_put
+                    0        4096         100          12           1           1  (1 more)
+
+          """,
+      }
+  })
+}
+
+test "an SVG names the marked site, whatever characters it has" with scenarios {
+  (name, written) = each(
+    ("(none)", "(none)"),
+    ("-[Cache put:]", "-[Cache put:]"),
+    ("map<int, T>::at(int  const&)", "map&lt;int, T&gt;::at(int  const&amp;)"),
+    ("é\u{1b}\u{10fe80}", "é\u{fffd}\u{10fe80}"),
+  )
+
+  with_tool(() => {
+    input = "alloc 1 64 other\nalloc 2 16 {name}\n"
+    argument = system.decode_file_name(name)
+    expect run_command(shlex.join(["-", "--mark", argument]), input: input)
+      == run_command("- -o unmarked", input: input)
+    page = read_file("maps/first-fit-0001.svg") else panic("it wasn't saved")
+    expect page.contains(">Marked site: {written}<") and page.contains("<path stroke='#585858'")
+  })
+}
+
+fn nothing_to_mark(name: Str) -> Text {
+  "heapmap: no checkpoint has a live block from the site \"{name}\"\n"
+}
+
+test "marking a site that no checkpoint has stops the run before any output" with scenarios {
+  with_tool(() => {
+    expect run_command(
+      "- --mark gone",
+      input: "alloc 1 16 gone\nalloc 2 16 kept\nfree 1\ncheckpoint\n",
+    ) == CommandResult { exit_code: 2, stderr: nothing_to_mark("gone") }
+
+    input =
+      "alloc 1 16 kept\nalloc 1 16 refused\nalloc (nil) 16 failed\ncheckpoint\nalloc 2 16 late\n"
+    for name in ["refused", "failed", "late", "(none)", "Kept", "kep", ""] {
+      expect run_command("- --sites 1 --mark '{name}'", input: input)
+        == CommandResult { exit_code: 2, stderr: nothing_to_mark(name) }
+    }
+
+    expect run_command("- --mark kept", input: "alloc 1 16 ke")
+      == CommandResult { exit_code: 2, stderr: may_be_cut(1) + nothing_to_mark("kept") }
+    expect read_file("maps/first-fit-0001.svg") is none
   })
 }

@@ -4,15 +4,16 @@ import ./heap { Allocations, Offset, Snapshot }
 import ./hilbert { Order, max_order }
 import ./placement { Placement, alignment }
 import ./replay { Replay, is_checkpoint_of, replayed, snapshot_at }
+import ./sites { Site }
 import ./trace { Trace }
 
 // Unless it's asked to, a picture grows no larger than 512 by 512.
 const max_default_order = 9
 
-// The highest top and the greatest age at any checkpoint.
-pub data Extent { top: Offset = 0, max_age: Allocations = 0 }
+// The highest top and the greatest age at any checkpoint, and whether any has a block to mark.
+pub data Extent { top: Offset = 0, max_age: Allocations = 0, has_marked: Bool = false }
 
-pub fn Extent.include(edit self, snapshot: Snapshot) {
+pub fn Extent.include(edit self, snapshot: Snapshot, marked: Site?) {
   claim @top == max(old @top, snapshot.top())
 
   // No block is older than the greatest age, and that's the age of a block that was seen.
@@ -23,6 +24,7 @@ pub fn Extent.include(edit self, snapshot: Snapshot) {
 
   @top = max(@top, snapshot.top())
   for block in snapshot.blocks { @max_age = max(@max_age, snapshot.age(block.born)) }
+  if marked is some(site) and snapshot.has_site(site) { @has_marked = true }
 }
 
 pub spec fn Extent.holds(self, snapshot: Snapshot) -> Bool {
@@ -30,7 +32,7 @@ pub spec fn Extent.holds(self, snapshot: Snapshot) -> Bool {
 }
 
 // Replays the trace in silence, to see how much the pictures have to hold.
-pub fn Extent.of(trace: Trace, placement: Placement) -> Extent {
+pub fn Extent.of(trace: Trace, placement: Placement, marked: Site?) -> Extent {
   claim every snapshot: Snapshot {
     if is_checkpoint_of(snapshot, trace, placement) { result.holds(snapshot) }
   }
@@ -54,7 +56,7 @@ pub fn Extent.of(trace: Trace, placement: Placement) -> Extent {
     }
 
     replay.apply(step) catch _ {}  // The replay that draws the pictures reports each refusal.
-    if step.event is :checkpoint(_) { extent.include(replay.snapshot()) }
+    if step.event is :checkpoint(_) { extent.include(replay.snapshot(), marked) }
   }
 
   extent

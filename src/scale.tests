@@ -26,8 +26,8 @@ test "the extent outlasts the blocks that set it" {
   var simulated = SimulatedHeap.new(), extent = Extent {}
   simulated.add(Block { start: 0, size: 16, asked: 16, born: 9, origin: anywhere })
   simulated.add(Block { start: 64, size: 16, asked: 16, born: 3, origin: anywhere })
-  extent.include(simulated.snapshot(10))
+  extent.include(simulated.snapshot(10), none)
   _ = simulated.remove(64)
-  extent.include(simulated.snapshot(11))
+  extent.include(simulated.snapshot(11), none)
   expect extent == Extent { top: 80, max_age: 7 }
 }
