@@ -19,6 +19,18 @@ for placement in first-fit best-fit size-class; do
   same "$(tail -n 1 maps/$placement-0003.svg)" '</svg>'
 done
 
+# At each checkpoint the rows add up to the top, and the table is as it was.
+"$PROGRAM" server.trace --placement size-class --sites 2 --mark cache_put > sites
+same "$(head -n 5 sites)" "$(cat table)"
+same "$(awk '/^sites at/ { n++ } n && $1 ~ /^[0-9]/ { sum[n] += $1 + $3 + $4 }
+  END { for (i = 1; i <= n; i++) printf "%d\n", sum[i] }' sites)" "$(awk 'NR > 2 { print $2 }' table)"
+grep -q '>Marked site: cache_put<' maps/size-class-0003.svg
+
+# A site for each of 200,000 blocks. Work that compared each site with every other wouldn't finish.
+awk 'BEGIN { for (n = 1; n <= 200000; n++) print "alloc", n, 16, "site", n }' > sites.trace
+"$PROGRAM" sites.trace --sites 1 --mark 'site 7' --format ppm --side 4096 --out largest > sites
+same "$(tail -n 1 sites | tr -s ' ')" ' 0 3198976 3199984 0 199999 2 (199999 more)'
+
 # 200,000 holes, and then as many requests that fit none of them. A search that visited each hole
 # wouldn't finish in time.
 awk 'BEGIN {
