@@ -116,6 +116,11 @@ pub fn Snapshot.has_site(self, site: Site) -> Bool {
 
 // The same moment, with only the blocks of one site.
 pub fn Snapshot.only(self, site: Site) -> Snapshot {
+  claim result.now == @now
+  claim every block: Block {
+    result.blocks.has(block) == (@blocks.has(block) and block.origin.site == site)
+  }
+
   Snapshot { blocks: @blocks.filter(block => block.origin.site == site), now: @now }
 }
 

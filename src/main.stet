@@ -13,7 +13,7 @@ import ./ppm
 import ./ranking { RowLimit }
 import ./replay { Checkpoint, Replay, is_checkpoint_of, replayed, snapshot_at }
 import ./report
-import ./scale { Extent, Scale }
+import ./scale { Extent, Scale, is_ever_live }
 import ./sites { Site }
 import ./svg
 import ./trace { BadLine, Trace }
@@ -108,6 +108,9 @@ fn find_mark(trace: Trace, options: Options) -> Mark? {
 // The replay that finds the scale also finds whether there's anything to mark.
 fn choose_scale(trace: Trace, mark: Mark?, options: Options) -> Scale {
   claim if succeeds { result.can_show_all(trace, options.placement) }
+
+  // A run that marks a site gets no further unless some picture will show it.
+  claim if succeeds and mark is some(wanted) { is_ever_live(wanted.site, trace, options.placement) }
 
   // The reddest color is some block's.
   claim if succeeds and result.max_age > 0 {

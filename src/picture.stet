@@ -90,24 +90,76 @@ fn shade_of(cell: Cell, snapshot: Snapshot, scale: Scale) -> Shade {
   )
 }
 
+// A marked pixel is full, and has the age of the oldest of the site's blocks that are there.
+spec fn is_marked_shade_at(
+  shade: Shade,
+  snapshot: Snapshot,
+  scale: Scale,
+  site: Site,
+  position: Int,
+) -> Bool {
+  match shade {
+    :above_top | :gap => is_shade_at(shade, snapshot, scale, position)
+    :other_site => is_covered(snapshot, scale, position)
+    :live(step, fill) => fill == full and any block in snapshot.blocks {
+      is_site_at(block, site, scale, position)
+        and is_step_of(step, snapshot.now - block.born, scale.max_age)
+        and every other in snapshot.blocks {
+          if is_site_at(other, site, scale, position) { block.born <= other.born }
+        }
+    }
+  }
+}
+
+spec fn is_site_at(block: Block, site: Site, scale: Scale, position: Int) -> Bool {
+  block.origin.site == site and covers(block, position, scale.bytes_per_pixel)
+}
+
 // Picks out one site. Its pixels are never dimmed, and take no color from any other site's blocks.
 pub fn paint_marked(snapshot: Snapshot, scale: Scale, site: Site) -> Picture {
   proved require scale.can_show(snapshot)
+  claim never panics
 
-  var picture = paint(snapshot, scale)
-  marked = snapshot.only(site)
-  cells = cells_of(marked, hilbert.length(scale.order), scale.bytes_per_pixel)
-  for y, edit row in picture.rows {
-    for x, edit shade in row {
-      if shade is not :live(_, _) { continue }
-      cell = cells[position_of(scale.order, Pixel { x, y })]
-      shade = if cell.live_bytes == 0 {
-        :other_site
-      } else {
-        :live(age_step(marked.age(cell.oldest), scale.max_age), full)
+  spec side = hilbert.side(scale.order)
+  claim result.rows.size == side and every row in result.rows { row.size == side }
+
+  // A pixel has an age's color just if one of the site's live blocks has a byte at its position.
+  claim every y in 0..side {
+    every x in 0..side {
+      (result.rows[y][x] is :live(_, _)) == any block in snapshot.blocks {
+        is_site_at(block, site, scale, position_of(scale.order, Pixel { x, y }))
       }
     }
   }
 
-  picture
+  claim every y in 0..side {
+    every x in 0..side {
+      is_marked_shade_at(result.rows[y][x], snapshot, scale, site, position_of(scale.order, Pixel {
+        x,
+        y,
+      }))
+    }
+  }
+
+  plain = paint(snapshot, scale)
+  cells = cells_of(snapshot.only(site), hilbert.length(scale.order), scale.bytes_per_pixel)
+  rows = List.filled_by(hilbert.side(scale.order), y => {
+    List.filled_by(hilbert.side(scale.order), x => {
+      position = position_of(scale.order, Pixel { x, y })
+      shade = marked_shade(plain.rows[y][x], cells[position], snapshot, scale)
+      prove (shade is :live(_, _))
+        == any block in snapshot.blocks { is_site_at(block, site, scale, position) }
+      prove is_marked_shade_at(shade, snapshot, scale, site, position)
+      shade
+    })
+  })
+
+  Picture { rows }
+}
+
+// `cell` has only the marked site's blocks.
+fn marked_shade(plain: Shade, cell: Cell, snapshot: Snapshot, scale: Scale) -> Shade {
+  if plain is not :live(_, _) { return plain }
+  if cell.live_bytes == 0 { return :other_site }
+  :live(age_step(snapshot.age(cell.oldest), scale.max_age), full)
 }

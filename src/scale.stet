@@ -20,6 +20,7 @@ pub fn Extent.include(edit self, snapshot: Snapshot, marked: Site?) {
   claim @max_age >= old @max_age and snapshot.has_none_older_than(@max_age)
   claim @max_age == old @max_age
     or any block in snapshot.blocks { snapshot.now - block.born == @max_age }
+  claim @has_marked == (old @has_marked or (marked is some(site) and snapshot.has_site(site)))
   claim never panics
 
   @top = max(@top, snapshot.top())
@@ -29,6 +30,13 @@ pub fn Extent.include(edit self, snapshot: Snapshot, marked: Site?) {
 
 pub spec fn Extent.holds(self, snapshot: Snapshot) -> Bool {
   snapshot.top() <= @top and snapshot.has_none_older_than(@max_age)
+}
+
+// Some checkpoint has a live block from the site.
+pub spec fn is_ever_live(site: Site, trace: Trace, placement: Placement) -> Bool {
+  any at in 0..trace.steps.size {
+    snapshot_at(trace, placement, at) is some(snapshot) and snapshot.has_site(site)
+  }
 }
 
 // Replays the trace in silence, to see how much the pictures have to hold.
@@ -43,6 +51,8 @@ pub fn Extent.of(trace: Trace, placement: Placement, marked: Site?) -> Extent {
       and not snapshot.has_none_older_than(result.max_age - 1)
   }
 
+  claim result.has_marked == (marked is some(site) and is_ever_live(site, trace, placement))
+
   var replay = Replay.new(placement), extent = Extent {}
   for at, step in trace.steps {
     invariant identical(replayed(trace, placement, at), replay)
@@ -54,6 +64,11 @@ pub fn Extent.of(trace: Trace, placement: Placement, marked: Site?) -> Extent {
       snapshot_at(trace, placement, earlier) is some(snapshot)
         and not snapshot.has_none_older_than(extent.max_age - 1)
     }
+
+    invariant extent.has_marked
+      == (marked is some(site) and any earlier in 0..at {
+        snapshot_at(trace, placement, earlier) is some(snapshot) and snapshot.has_site(site)
+      })
 
     replay.apply(step) catch _ {}  // The replay that draws the pictures reports each refusal.
     if step.event is :checkpoint(_) { extent.include(replay.snapshot(), marked) }
