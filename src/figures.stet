@@ -6,7 +6,7 @@ import ./heap { Block, Offset, Snapshot }
 pub data Figures { top: Int, live: Int, padding: Int, free_runs: Int, largest_free_run: Int }
 
 // The bytes between a block and the one below it, or the start of the heap.
-spec fn gap_below(blocks: [Block], at: Int) -> Int {
+pub spec fn gap_below(blocks: [Block], at: Int) -> Int {
   require 0 <= at < blocks.size
 
   blocks[at].start - if at == 0 { 0 } else { blocks[at - 1].end() }

@@ -1,6 +1,6 @@
 // Ranks the sites at a checkpoint by how much of the heap they pin.
 import ./heap { Snapshot }
-import ./shares { Share }
+import ./shares { Share, are_shares_of }
 import ./sites { Site, Sites }
 
 pub type RowLimit = Int where it >= 1, "must be 1 or more"
@@ -9,6 +9,12 @@ pub type RowLimit = Int where it >= 1, "must be 1 or more"
 pub data Ranking { rows: List<Share>, left_over: Set<Site> }
 
 pub fn of(snapshot: Snapshot, sites: Sites, limit: RowLimit) -> Ranking {
+  claim are_shares_of(result.rows, snapshot, result.left_over)
+
+  // No byte below the top is lost or counted twice, and nor is any block.
+  claim result.rows.sum(row => row.pins + row.live + row.padding) == snapshot.top()
+  claim result.rows.sum(row => row.blocks) == snapshot.blocks.size
+
   every_site = ranked(snapshot, sites, Set())
   if every_site.size <= limit { return Ranking { rows: every_site, left_over: Set() } }
 

@@ -1,4 +1,7 @@
 // Shares out a checkpoint's heap among the sites that allocated it.
+part proofs/shares
+
+import ./figures { gap_below }
 import ./heap { Block, Offset, Snapshot }
 import ./sites { Site }
 
@@ -17,14 +20,90 @@ pub data Share {
   worst_line: Int,
 }
 
-pub fn owner_of(block: Block, left_over: Set<Site>) -> Owner {
+fn owner_of(block: Block, left_over: Set<Site>) -> Owner {
   if left_over.has(block.origin.site) { :left_over } else { :site(block.origin.site) }
+}
+
+pub spec fn Owner.has(self, block: Block, left_over: Set<Site>) -> Bool {
+  match self {
+    :site(site) => block.origin.site == site and not left_over.has(site)
+    :left_over => left_over.has(block.origin.site)
+  }
+}
+
+// The free runs directly below the owner's blocks, among the first `count` of the heap's.
+spec fn Owner.pins(self, blocks: [Block], left_over: Set<Site>, count: Int) -> Int {
+  require 0 <= count <= blocks.size
+
+  range_list(0, count)
+    .sum(at => if @has(blocks[at], left_over) { gap_below(blocks, at) } else { 0 })
+}
+
+// Its totals are those of its owner's blocks, among the first `count` of the heap's.
+pub spec fn Share.has_totals_of(self, blocks: [Block], left_over: Set<Site>, count: Int) -> Bool {
+  require 0 <= count <= blocks.size
+
+  done = blocks[..count]
+  @blocks == done.count(block => @owner.has(block, left_over))
+    and @live == done.sum(block => if @owner.has(block, left_over) { block.asked } else { 0 })
+    and @padding
+      == done.sum(block => if @owner.has(block, left_over) { block.size - block.asked } else { 0 })
+    and @pins == @owner.pins(blocks, left_over, count)
+}
+
+// Its worst line is that of the lowest of those blocks that have the longest free run below them.
+pub spec fn Share.has_worst_of(self, blocks: [Block], left_over: Set<Site>, count: Int) -> Bool {
+  require 0 <= count <= blocks.size
+
+  any worst in 0..count {
+    @owner.has(blocks[worst], left_over)
+      and @worst_line == blocks[worst].origin.line
+      and @longest_run == gap_below(blocks, worst)
+      and every other in 0..count {
+        if @owner.has(blocks[other], left_over) {
+          gap_below(blocks, other) < @longest_run
+            or (gap_below(blocks, other) == @longest_run and worst <= other)
+        }
+      }
+  }
+}
+
+// Each block is in just one of the shares, and each share has the figures of its blocks.
+pub spec fn are_shares_of(shares: [Share], snapshot: Snapshot, left_over: Set<Site>) -> Bool {
+  blocks = snapshot.blocks
+  (every block in blocks {
+    shares.count(share => share.owner.has(block, left_over)) == 1
+  })
+    and every share in shares {
+      share.has_totals_of(blocks, left_over, blocks.size)
+        and share.has_worst_of(blocks, left_over, blocks.size)
+    }
 }
 
 // Returns a share for each owner that has a live block.
 pub fn of(snapshot: Snapshot, left_over: Set<Site>) -> List<Share> {
+  spec blocks = snapshot.blocks
+  claim are_shares_of(result, snapshot, left_over)
+
+  // No byte below the top is lost or counted twice, and nor is any block.
+  claim result.sum(share => share.pins + share.live + share.padding) == snapshot.top()
+  claim result.sum(share => share.blocks) == blocks.size
+
   var shares = Map<Owner, Share>(), end: Offset = 0
-  for block in snapshot.blocks {
+  for at, block in snapshot.blocks {
+    invariant end == if at == 0 { 0 } else { blocks[at - 1].end() }
+    invariant shares.values().sum(share => share.pins + share.live + share.padding) == end
+    invariant shares.values().sum(share => share.blocks) == at
+    invariant every each in blocks[..at] { shares.has(owner_of(each, left_over)) }
+    invariant every absent: Owner {
+      shares.has(absent)
+        or Share { owner: absent, worst_line: 0 }.has_totals_of(blocks, left_over, at)
+    }
+
+    invariant every key, each in shares { each.owner == key }
+    invariant every _, each in shares { each.has_totals_of(blocks, left_over, at) }
+    invariant every _, each in shares { each.has_worst_of(blocks, left_over, at) }
+
     owner = owner_of(block, left_over)
     run = block.start - end
     edit share = shares.get_or_insert(owner, Share { owner, worst_line: block.origin.line })
@@ -38,6 +117,17 @@ pub fn of(snapshot: Snapshot, left_over: Set<Site>) -> List<Share> {
     }
 
     end = block.end()
+  }
+
+  prove every block in blocks {
+    shares.values().count(share => share.owner.has(block, left_over)) == 1
+  } by {
+    counted_once(
+      shares.values(),
+      shares.position(owner_of(block, left_over)) else 0,
+      block,
+      left_over,
+    )
   }
 
   shares.values()
