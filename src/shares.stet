@@ -135,16 +135,63 @@ pub fn of(snapshot: Snapshot, left_over: Set<Site>) -> List<Share> {
 
 const page_size = 4096
 
+spec fn touches(block: Block, page: Int) -> Bool {
+  block.start < (page + 1) * 4096 and page * 4096 < block.end()
+}
+
+spec fn Owner.owns(self, page: Int, blocks: [Block], left_over: Set<Site>) -> Bool {
+  (any block in blocks { touches(block, page) }) and every block in blocks {
+    if touches(block, page) { @has(block, left_over) }
+  }
+}
+
+// How many of the first `pages` pages the owner touches and no other does.
+spec fn Owner.own_count(self, pages: Int, blocks: [Block], left_over: Set<Site>) -> Int {
+  range_list(0, pages).count(page => @owns(page, blocks, left_over))
+}
+
 // The bytes of the pages that each owner touches and no other does. One block can have 2^48 pages,
 // so they aren't visited one by one.
 pub fn own_pages(snapshot: Snapshot, left_over: Set<Site>) -> Map<Owner, Int> {
+  spec blocks = snapshot.blocks
+  claim every block in blocks { result.has(owner_of(block, left_over)) }
+  claim every owner: Owner {
+    (result.get(owner) else 0)
+      == 4096 * owner.own_count(snapshot.top().ceil_div(4096), blocks, left_over)
+  }
+
   var bytes = Map<Owner, Int>()
 
   // The blocks so far reach into this many pages, and only the last of those can get another owner.
   var pages = 0, last_pages_owner: Owner? = none
-  for block in snapshot.blocks {
+  for at, block in snapshot.blocks {
+    invariant pages == if at == 0 { 0 } else { blocks[at - 1].end().ceil_div(4096) }
+    invariant every each in blocks[..at] { bytes.has(owner_of(each, left_over)) }
+    invariant every each: Owner {
+      (last_pages_owner == each) == each.owns(pages - 1, blocks[..at], left_over)
+    }
+
+    invariant every each: Owner {
+      (bytes.get(each) else 0) == 4096 * each.own_count(pages, blocks[..at], left_over)
+    }
+
     owner = owner_of(block, left_over)
     (first, end) = (block.start / page_size, block.end().ceil_div(page_size))
+    prove every each: Owner {
+      each.own_count(end, blocks[..at + 1], left_over)
+        == each.own_count(pages, blocks[..at], left_over)
+          + if each == owner {
+            end - max(first, pages)
+          } else if first < pages and last_pages_owner == each {
+            -1
+          } else {
+            0
+          }
+    } by {
+      prove blocks[..at + 1] == blocks[..at] + [block]
+      one_more_block(each, blocks[..at], block, left_over, pages)
+    }
+
     if first < pages and last_pages_owner is some(other) and other != owner {
       bytes[other] -= page_size
       last_pages_owner = none
