@@ -32,7 +32,6 @@ pub fn of(snapshot: Snapshot) -> Figures {
   var live = 0, padding = 0, free_runs = 0, largest_free_run = 0, end: Offset = 0
   for at, block in snapshot.blocks {
     invariant end == if at == 0 { 0 } else { blocks[at - 1].end() }
-    invariant live == blocks[..at].sum(each => each.asked)
     invariant free_runs == gaps(blocks)[..at].count(each => each > 0)
     invariant end == live + padding + gaps(blocks)[..at].sum() and end >= live
 

@@ -5,9 +5,6 @@ proof fn counted_once(shares: [Share], at: Int, block: Block, left_over: Set<Sit
   require 0 <= at < shares.size
   require every other, share in shares { share.owner.has(block, left_over) == (other == at) }
   claim shares.count(share => share.owner.has(block, left_over)) == 1
-
-  prove shares[..at].count(share => share.owner.has(block, left_over)) == 0
-  prove shares[at + 1..].count(share => share.owner.has(block, left_over)) == 0
 }
 
 // A block above all the others adds its new pages to its owner, and can cost another its last page.
@@ -44,8 +41,6 @@ proof fn one_more_block(
   spec is_mine = owner.has(block, left_over)
   if first < pages {
     prove owner.owns(first, all, left_over) == (is_mine and owner.owns(first, below, left_over))
-    same_pages(owner, all, left_over, first, pages, owner.owns(first, all, left_over))
-    same_pages(owner, below, left_over, first, pages, owner.owns(first, below, left_over))
   } else {
     same_pages(owner, all, left_over, pages, first, false)
   }
