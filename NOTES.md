@@ -50,6 +50,7 @@ None.
 - Sites are told apart by their exact bytes, and `--mark` doesn't trim its name. The sections show a
   control character in a site or a label as U+FFFD, as the table does, but `--mark` needs the real
   one.
+- `--mark` takes the next argument as its site, even one that starts with a dash.
 - A site with no live block at a checkpoint has no row there, and isn't one of the `(K more)`.
 - A page that the top of the heap cuts through counts whole in `own pages`.
 - An `alloc` at an address that's still live, or one that the address space of 2^60 bytes has no
@@ -58,7 +59,7 @@ None.
 - A line that ends in a line feed and can't be parsed stops the run before anything is printed or
   saved.
 - The message about a last line with no line feed comes first, before the table and any refused
-  line, so it's given even if the run then fails, or `--mark` names a site that's never live.
+  line, so it's given even if the run then fails.
 - If a last line with no line feed is cut inside its site, what's left of the name is its site.
 - With no options for the scale, the map is the smallest that holds the heap at 16 bytes per pixel,
   up to 512 by 512. The bytes per pixel are then the least power of two that fits. With only
@@ -66,7 +67,8 @@ None.
   refused, with exit code 2.
 - An SVG has a size of its own, so that each of the map's pixels gets at least one of the screen's.
   It's 1448 by 1136, or two or four times that for a side of 2048 or 4096. A label of more than
-  about 100 characters runs off its edge, and is whole in the table.
+  about 100 characters runs off its edge, and is whole in the table. A marked site's name is
+  below the map, and shrinks to fit.
 - A picture replaces any earlier file of its name, unless that's the trace that the command names.
   Other files in the folder are left alone, even the pictures of an earlier and longer run.
 - A run looks for an earlier one's pictures only if it has saved and printed everything, and only at

@@ -28,6 +28,8 @@ difference, `above live`, is made of the free runs and the `padding` that rounds
 | `-f`, `--format` | `svg` (the default), with a legend, or `ppm`, which is the bare map |
 | `--side` | Pixels across the map, a power of two up to 4096 |
 | `--bytes-per-pixel` | How many bytes each pixel stands for |
+| `--sites N` | Lists the N allocation sites that pin the most, at each checkpoint |
+| `--mark SITE` | Colors only that site's blocks in the pictures, and makes the rest gray |
 
 All of a run's pictures share one scale, which is chosen to fit. To compare two runs, give both the
 same `--side` and `--bytes-per-pixel`. That lines up their addresses, but not their colors: red is
@@ -38,11 +40,57 @@ next picture would have had, standard error says so, and the exit code stays as 
 
     heapmap: maps/first-fit-0002.svg and any after it are not from this run
 
+## Finding the site that pins the heap
+
+The example ends with 1.6 MB live under a top of 5.3 MB. To see which code is to blame:
+
+1. Have your recorder name each alloc's site, such as its calling function. The example does.
+2. Ask for the sites that pin the most. After the table, each checkpoint gets a section like this.
+
+       awk -f examples/server.awk > tmp/server.trace
+       tmp/heapmap tmp/server.trace --placement best-fit --sites 2
+
+       sites at checkpoint 3: quiet again
+              pins   own pages        live     padding      blocks  worst line  site
+           3561648      983040      953241        8743        1173       94312  cache_put
+             68768           0      113524        6300         822      168577  parse_header
+                 0      380928      557888           0         112           1  (2 more)
+
+   Nearly all of the free bytes lie directly below blocks from `cache_put`.
+3. Mark that site, and open maps/best-fit-0003.svg. The specks in the dark field keep their colors,
+   so they're its own.
+
+       tmp/heapmap tmp/server.trace --placement best-fit --mark cache_put
+
+4. Look up its worst line, to see what the process was doing then.
+
+       sed -n 94312p tmp/server.trace
+
+Only the blocks that are live at the checkpoint count.
+
+| Column | What it is |
+|-|-|
+| `pins` | The bytes of the free runs directly below the site's blocks. Each run is charged to the one block that starts where it ends |
+| `own pages` | The bytes of the 4,096-byte pages that this site touches and no other does, padding included. Freeing the site would let the system take those back |
+| `live`, `padding`, `blocks` | Its share of the table's figures, and its count of blocks |
+| `worst line` | The line that allocated its block with the longest free run directly below, or the lowest such block |
+
+Rows go by most pins, then most live, then the bytes of the site's name. If K sites are left over, a
+last row, `(K more)`, is worked out as if they were one site. The rows' pins, live and padding add up
+to the top.
+
+With `--mark`, a pixel that has any byte of the site's blocks takes the age color of the oldest of
+those, and is never dimmed. Every other live pixel is gray. The scale, the range of ages, the file
+names and what's printed stay the same, so use `--out` to keep the unmarked pictures too. If no
+checkpoint has a live block from the site, the run says so and exits with 2, before it prints or
+saves anything.
+
 ## The trace
 
     # Comments and blank lines are skipped.
-    alloc 0x7f00a0 100
-    alloc 0x7f0110 24
+    alloc 0x7f00a0 100 read_request
+    alloc 0x7f0110 24 Cache::put(Key const&)
+    alloc 0x7f0130 8
     free 0x7f00a0
     checkpoint after the first request
 
@@ -50,10 +98,13 @@ Numbers are decimal, or hex after `0x`. An address is the one that your process 
 its block. Write a `realloc` as a `free` and an `alloc`. A checkpoint's label is optional, and a
 trace with no checkpoint gets one at its end.
 
+An alloc's site is optional too. Like a label, it's the rest of the line, trimmed, and has to be
+UTF-8. An alloc without one has the site `(none)`, just as if that were written.
+
 `(nil)`, spelled just so, is no address at all, and is what glibc's `%p` prints for null.
-`free (nil)` is skipped in silence, and so is `alloc (nil) SIZE`, an allocation that failed. They age
-no block, and still count in line numbers. `0` and `0x0` are ordinary addresses, so if you write a
-recorder, print null as `(nil)`, or leave those lines out.
+`free (nil)` is skipped in silence, and so is `alloc (nil) SIZE [SITE]`, an allocation that failed.
+They age no block, and still count in line numbers. `0` and `0x0` are ordinary addresses, so if you
+write a recorder, print null as `(nil)`, or leave those lines out.
 
 A free of an address that isn't live is reported with its line, and changes nothing. The run goes
 on, and exits with 1. It exits with 2 for a bad option or a trace that it can't read, and with 3 if
@@ -70,7 +121,8 @@ whole. So if a trace isn't empty and its last byte isn't a line feed, there's on
 
 A line that can't be parsed and does end in a line feed stops the run, with exit code 2.
 
-The trace is held in memory. Ten million lines take 20 to 45 seconds, and about 700 MB.
+The trace is held in memory. Ten million lines take 20 to 50 seconds, and about 700 MB. Each site's
+name is kept only once, so naming them adds next to nothing.
 
 ## What's proved
 
@@ -99,12 +151,24 @@ The trace is held in memory. Ten million lines take 20 to 45 seconds, and about 
 - It has the block of every live address, and no other block.
 - The top, the live total, the padding, the number of free runs and the largest one are right for
   those blocks.
-- A pixel is lit just when a live block has a byte at its curve position. It then has the age of its
-  oldest block, and is as full as its blocks make it, padding included. Any other pixel is a gap if
-  it starts below the top, and is above the top if it doesn't.
+- With no site marked, a pixel is lit just when a live block has a byte at its curve position. It
+  then has the age of its oldest block, and is as full as its blocks make it, padding included. Any
+  other pixel is a gap if it starts below the top, and is above the top if it doesn't.
 - The run's scale holds the heap of every checkpoint, and its greatest age is that of the oldest
   block at any of them. So no block is cropped, and working out a picture's shades can't crash. That
   the scale is no larger than it needs to be is only tested.
+
+**Sites**
+- Every live block is counted in exactly one row, and the rows' pins, live and padding add up to the
+  top. Each row's figures are right for its blocks, and so are its own pages and its worst line.
+  That goes for `(K more)` too. The order of the rows, and which sites are left over, are only tested.
+- A pixel is marked just when one of the site's live blocks has a byte at its curve position. It then
+  has the age of the oldest of those, and isn't dimmed. Any other live pixel is gray, and gaps are as
+  without the mark. Working out those shades can't crash.
+- No scale is chosen for a marked run, and so nothing is drawn, unless some checkpoint has a live
+  block from the site.
+- A block keeps the site and the line that its alloc was given. Reading a site's name, and finding it
+  again for a row or for `--mark`, are only tested.
 
 **A trace that's cut off**
 - A last line that's found to have no line feed is never an error, and costs none of the lines before
@@ -112,10 +176,11 @@ The trace is held in memory. Ten million lines take 20 to 45 seconds, and about 
 
 **Only tested:** reading the trace and passing each line to the heap, the messages and their line
 numbers, the exit codes, printing the figures, the color of each shade, and writing SVG and PPM.
-Random traces are run through the command, and its figures, messages and PPMs are compared with a
-model that goes a byte at a time. Placement is compared with a slow model too, on every class of slab
-and on full slabs. That `(nil)` lines change nothing is tested by adding them to random traces, and
-the warning about an earlier run's pictures by running several series into one folder.
+Random traces are run through the command, and its figures, messages, sections and PPMs, marked or
+not, are compared with a model that goes a byte at a time. Placement is compared with a slow model
+too, on every class of slab and on full slabs. That `(nil)` lines change nothing is tested by adding
+them to random traces, and that naming sites changes nothing by taking the names out. The warning
+about an earlier run's pictures is tested by running several series into one folder.
 
 **Checked as it runs:** the heap also checks each new block against its neighbors. That check is
 proved never to fail. Each path in an SVG is checked to be short enough for other tools to read.
