@@ -42,12 +42,16 @@ const ramp = [srgb(0x3f7dff), srgb(0x22d3d8), srgb(0x8be04e), srgb(0xffd23f), sr
 // A pixel that's mostly free is dimmer, but is never as dark as a gap.
 const light_by_fill: [F32; 4] = [0.25, 0.42, 0.65, 1]
 
+const above_top_color = srgb(0x050609)
+const gap_color = srgb(0x1b1e2b)
+const other_site_color = srgb(0x585858)
+
 fn Shade.color(self) -> Rgb {
   match self {
-    :above_top => srgb(0x050609)
-    :gap => srgb(0x1b1e2b)
+    :above_top => above_top_color
+    :gap => gap_color
     :live(age, fill) => age_color(age) * light_by_fill[fill]
-    :other_site => srgb(0x585858)
+    :other_site => other_site_color
   }
 }
 
