@@ -1,7 +1,11 @@
 # Notes
 
 ## Open questions
-None.
+- Should half of a bad realloc still happen? The ticket doesn't say what becomes of one whose OLD
+  isn't live, whose NEW is another live block's, or whose SIZE has no room. A bad free and a refused
+  alloc change nothing (rules 4 and 7), so the whole line is refused (rule 14). Written as a free and
+  an alloc, the good half would happen. It shows if a recording starts late: a realloc of a block
+  from before then makes no new block, and the later free or realloc of NEW is reported too.
 
 ## Rules that must always hold
 1. Every position on the curve has a pixel of its own, and mapping it there and back gives the same
@@ -18,18 +22,25 @@ None.
    changes nothing.
 8. Wherever a good trace is cut, each checkpoint whose line is whole is still shown, with the same
    figures.
-9. Adding or removing `(nil)` lines changes no figure and no picture. A `worst line` is a line's
-   number, so it moves with its line.
+9. Adding or removing the `(nil)` lines that are skipped, which are a free of null and an alloc or a
+   realloc that failed, changes no figure and no picture. A `worst line` is a line's number, so it
+   moves with its line.
 10. At each checkpoint, every live block is counted in exactly one row of `--sites`, and the rows'
     pins, live and padding add up to exactly the top.
 11. A site's marked pixels are exactly those that its live blocks cover.
 12. Naming sites changes nothing in the table or in an unmarked picture.
+13. A good recording gives the same table and pictures, whether its reallocs are written as one line
+    or as frees and allocs.
+14. A realloc is refused only if its free would be, or its alloc would be once the old block is gone.
+    It's then reported with its line and changes nothing, so a live OLD keeps its block.
 
 ## Other rules
 - A trace's addresses are the recorded process's, and only name blocks. The simulated heap chooses
   its own places.
-- A `(nil)` line is checked like any other, so an alloc still needs a valid size, and its site has
-  to be UTF-8.
+- A `(nil)` line is checked like any other, so an alloc or a realloc still needs valid numbers, and
+  its site has to be UTF-8. A realloc that failed is skipped even if its OLD isn't live.
+- A refused realloc gets one message, which is the one that its free or its alloc would have got. If
+  both are bad, it's the free's.
 - A trace is trusted. One that's built against the hash in the tree of gaps may take minutes.
 - The top of the heap comes down. It's the end of the highest live block, and not a high-water mark.
 - The live total is the bytes that were asked for, so padding counts as bloat. It's still part of
@@ -60,7 +71,8 @@ None.
   saved.
 - The message about a last line with no line feed comes first, before the table and any refused
   line, so it's given even if the run then fails.
-- If a last line with no line feed is cut inside its site, what's left of the name is its site.
+- If a last line with no line feed is cut inside its site, what's left of the name is its site. A
+  failed realloc whose size is cut down to `0` reads as a free.
 - With no options for the scale, the map is the smallest that holds the heap at 16 bytes per pixel,
   up to 512 by 512. The bytes per pixel are then the least power of two that fits. With only
   `--bytes-per-pixel`, the map grows as far as 4096 by 4096. A scale that would crop the heap is
