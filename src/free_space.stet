@@ -97,3 +97,27 @@ pub fn FreeSpace.release(edit self, span: Span) {
 
   if high == @top { @top = low } else { @gaps.add(Span { start: low, size: high - low }) }
 }
+
+// Whether `reserve` would find room.
+pub fn FreeSpace.can_reserve(self, size: Offset) -> Bool {
+  require size > 0
+
+  size <= capacity - @top or @gaps.find(size, :first) is not none
+}
+
+// Whether `reserve` would find room, if the span were released first.
+pub fn FreeSpace.can_reserve_without(self, span: Span, size: Offset) -> Bool {
+  require size > 0
+  proved require @taken.has(span)
+
+  if @can_reserve(size) { return true }
+
+  low = @gaps.ending_at(span.start)?.start else span.start
+  high = if span.end() == @top {
+    capacity
+  } else {
+    @gaps.starting_at(span.end())?.end() else span.end()
+  }
+
+  size <= high - low
+}

@@ -30,3 +30,17 @@ test "the address space can be filled, and no more" {
   expect space.reserve(2, :first) is none
   expect space.reserve(1, :first)?.start == capacity - 1
 }
+
+test "a stretch that's to be released counts as room, with the free space on both sides" {
+  var space = with_three_gaps()
+  _ = space.reserve(capacity - 115, :first)
+  for (start, size, room) in [
+    (0, 10, 40),
+    (40, 10, 60),
+    (100, 10, 30),
+    (110, capacity - 115, capacity - 110),
+  ] {
+    expect space.can_reserve_without(Span { start, size }, room)
+    expect not space.can_reserve_without(Span { start, size }, room + 1)
+  }
+}

@@ -82,6 +82,8 @@ pub fn Allocator.new(placement: Placement) -> Allocator {
   }
 }
 
+fn aligned_size(asked: Offset) -> Offset { max(asked, 1).round_up(alignment) }
+
 // Returns none if the address space has no room for it.
 pub fn Allocator.place(edit self, request: u64, born: Allocations, origin: Origin) -> Block? {
   claim @placement() == (old self).placement()
@@ -99,7 +101,7 @@ pub fn Allocator.place(edit self, request: u64, born: Allocations, origin: Origi
 
   asked = try Offset.of(request)
   span = try match edit self {
-    :by_fit(space, fit) => space.reserve(max(asked, 1).round_up(alignment), fit)
+    :by_fit(space, fit) => space.reserve(aligned_size(asked), fit)
     :by_class(classes) => classes.reserve(class_size(asked))
   }
 
@@ -114,5 +116,16 @@ pub fn Allocator.release(edit self, block: Block) {
   match edit self {
     :by_fit(space, _) => space.release(block.span())
     :by_class(classes) => classes.release(block.span())
+  }
+}
+
+// Whether `place` would find room, if the block were released first.
+pub fn Allocator.can_place_without(self, block: Block, request: u64) -> Bool {
+  proved require @taken().has(block.span())
+
+  asked = Offset.of(request) else return false
+  match self {
+    :by_fit(space, _) => space.can_reserve_without(block.span(), aligned_size(asked))
+    :by_class(classes) => classes.can_reserve_without(block.span(), class_size(asked))
   }
 }

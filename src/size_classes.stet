@@ -222,6 +222,28 @@ pub fn SizeClasses.release(edit self, block: Span) {
   @taken = proof_only(@taken.without(block))
 }
 
+// Whether `reserve` would find room, if the block were released first.
+pub fn SizeClasses.can_reserve_without(self, block: Span, class: Offset) -> Bool {
+  require class > 0
+  proved require @taken.has(block)
+
+  needed = if class > page_size { class } else { slab_size }
+  if class == block.size or @pages.can_reserve(needed) { return true }
+  if class <= page_size and @lowest_slab_with_room(class) is not none { return true }
+  @pages_freed_with(block) is some(freed) and @pages.can_reserve_without(freed, needed)
+}
+
+// A large block gives back its own pages, and a slab's last block gives back the slab's.
+fn SizeClasses.pages_freed_with(self, block: Span) -> Span? {
+  proved require @taken.has(block)
+
+  if block.size > page_size { return block }
+
+  var slab = copy (@slabs.get(@slab_holding(block)) else panic("that slab was just found"))
+  slab.release(block)
+  if slab.is_empty() { slab.pages } else { none }
+}
+
 fn SizeClasses.slab_holding(self, block: Span) -> Int {
   proved require block.size <= page_size and @taken.has(block)
   claim @slabs.value_of(result) is some(slab) and slab.is_taken(block)
