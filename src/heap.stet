@@ -53,6 +53,12 @@ pub spec fn SimulatedHeap.at(self, start: Int) -> Block? {
   @by_start.value_of(start)
 }
 
+pub fn SimulatedHeap.get(self, start: Offset) -> Block {
+  proved require @at(start) is not none
+
+  @by_start.get(start) else panic("only a live block is looked up")
+}
+
 pub fn SimulatedHeap.add(edit self, block: Block) {
   proved require every start: Int {
     if @at(start) is some(live) { are_apart(live, block) }

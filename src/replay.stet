@@ -151,13 +151,24 @@ pub fn Replay.free(edit self, address: Address, line: Int) {
     other == address or @block_of(other) == (old self).block_of(other)
   }
 
-  start = @starts.swap_remove(address) else {
-    earlier = @freed_on.get(address) else fail Refusal.never_allocated(address)
-    fail Refusal.already_freed(address, earlier)
-  }
-
+  start = @starts.swap_remove(address) else fail @why_not_live(address)
   @allocator.release(@heap.remove(start))
   @freed_on[address] = line
+}
+
+fn Replay.why_not_live(self, address: Address) -> Refusal {
+  earlier = @freed_on.get(address) else return :never_allocated(address)
+  :already_freed(address, earlier)
+}
+
+// Frees the block at `from`, and then allocates one at `to`, or else does neither.
+pub fn Replay.realloc(edit self, from: Address, to: Address, size: u64, origin: Origin) {
+  start = @starts.get(from) else fail @why_not_live(from)
+  if to != from and @starts.has(to) { fail Refusal.still_live(to) }
+  if not @allocator.can_place_without(@heap.get(start), size) { fail Refusal.no_room(size) }
+
+  @free(from, origin.line)
+  @alloc(to, size, origin)
 }
 
 pub fn Replay.snapshot(self) -> Snapshot {

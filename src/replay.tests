@@ -72,6 +72,51 @@ test "with the address space all but full, a request gets whatever room there is
   expect replay.alloc(5, 0, anywhere) fails :no_room(0)
 }
 
+test "a realloc frees its old address on its own line, and is one allocation" {
+  var replay = Replay.new(each(Placement.all))
+  origin = Origin { site: 7, line: 2 }
+  replay.alloc(1, 100, anywhere)
+  replay.realloc(1, 2, 20, origin)
+  expect replay.snapshot().blocks == [Block { start: 0, size: 32, asked: 20, born: 2, origin }]
+  expect replay.snapshot().now == 2
+  expect replay.free(1, 3) fails :already_freed(1, 2)
+
+  replay.realloc(2, 2, 0, origin)
+  replay.free(2, 5)
+  expect replay.free(2, 6) fails :already_freed(2, 5)
+}
+
+test "a refused realloc says why, and neither frees nor allocates" {
+  var replay = Replay.new(each(Placement.all))
+  for address in [1, 2, 3] { replay.alloc(u64(address), 100, anywhere) }
+  replay.free(3, 4)
+  before = replay.snapshot()
+
+  expect replay.realloc(9, each(2, 4, 9), 8, anywhere) fails :never_allocated(9)
+  expect replay.realloc(3, 4, 8, anywhere) fails :already_freed(3, 4)
+  expect replay.realloc(1, 2, 8, anywhere) fails :still_live(2)
+  for size in [u64(capacity), u64.max_value()] {
+    expect replay.realloc(1, 1, size, anywhere) fails :no_room(_)
+    expect replay.realloc(1, 4, size, anywhere) fails :no_room(_)
+  }
+
+  expect replay.snapshot() == before
+  expect replay.free(4, 5) fails :never_allocated(4)
+  expect replay.free(1, 6) succeeds
+}
+
+test "a realloc can have the room that its old block took up" {
+  var replay = Replay.new(each(Placement.all))
+  replay.alloc(1, 16, anywhere)
+  replay.realloc(1, 2, u64(capacity), anywhere)
+  replay.realloc(2, 2, u64(capacity - 16_384), anywhere)
+  replay.alloc(3, 16_384, anywhere)
+  expect replay.realloc(3, 3, 16_385, anywhere) fails :no_room(16_385)
+  replay.realloc(3, 3, 16, anywhere)
+  replay.realloc(3, 4, 4096, anywhere)
+  expect replay.snapshot().top() == capacity - 12_288
+}
+
 // Takes each step in both the replay and the model.
 type Comparison {
   placement: Placement,
@@ -91,6 +136,10 @@ fn Comparison.alloc(edit self, address: Address, asked: Int) {
   }
 
   expect @replay.alloc(address, u64(asked), anywhere) succeeds
+  @place(address, asked)
+}
+
+fn Comparison.place(edit self, address: Address, asked: Int) {
   @born += 1
   (start, size, slab) = model_place(@placement, @live, asked)
   @live.push(Placed {
@@ -111,6 +160,18 @@ fn Comparison.free(edit self, address: Address) {
   }
 }
 
+fn Comparison.realloc(edit self, from: Address, to: Address, asked: Int) {
+  others = @live.filter(each => each.address != from)
+  if others.size == @live.size or others.any(each => each.address == to) {
+    expect @replay.realloc(from, to, u64(asked), anywhere) fails _
+    return
+  }
+
+  expect @replay.realloc(from, to, u64(asked), anywhere) succeeds
+  @live = others
+  @place(to, asked)
+}
+
 fn Comparison.expect_same_blocks(self) {
   expect @replay.snapshot().blocks == @live.map(each => each.block).sorted_by(block => block.start)
 }
@@ -123,6 +184,11 @@ test "every placement agrees with the model" (placement: Placement, seed: u64) {
     address = u64(rng.below(60))
     if rng.below(5) < 2 { both.free(address) } else { both.alloc(address, sizes[rng.below(9)]) }
     both.expect_same_blocks()
+    if rng.below(3) == 0 {
+      from = u64(rng.below(60))
+      both.realloc(from, [from, address][rng.below(2)], sizes[rng.below(9)])
+      both.expect_same_blocks()
+    }
   }
 }
 
