@@ -19,8 +19,8 @@ import ./svg
 import ./trace { BadLine, Trace }
 
 // Replays an allocation trace through a simulated heap, and maps it along a Hilbert curve at each
-// checkpoint. A trace's lines are `alloc ADDRESS SIZE [SITE]`, `free ADDRESS` and
-// `checkpoint [LABEL]`.
+// checkpoint. A trace's lines are `alloc ADDRESS SIZE [SITE]`, `free ADDRESS`,
+// `realloc OLD NEW SIZE [SITE]` and `checkpoint [LABEL]`.
 data Options {
   trace: cli.FileOrDash,              // the trace, or - for standard input
   placement: Placement = :first_fit,  // how the heap places blocks

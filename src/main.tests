@@ -879,3 +879,208 @@ test "marking a site that no checkpoint has stops the run before any output" wit
     expect read_file("maps/first-fit-0001.svg") is none
   })
 }
+
+test "a realloc's block may reuse the old one's space, and has the realloc's site and line"
+    with scenarios {
+  with_tool(() => {
+    input = """
+      alloc 0x10 100 head
+      alloc 0x20 50 buffer
+      alloc 0x30 8 tail
+      free 0x10
+      realloc 0x20 0x40 170 Buffer::grow(int, int)
+      checkpoint grown into the gap
+      realloc 0x40 0x50 177
+      checkpoint moved to the top
+
+      """
+    expect run_command("- --sites 5", input: input) == CommandResult {
+      stdout: """
+        first-fit, 8 by 8 pixels of 8 bytes
+          #         top        live  above live     padding   free runs largest run  checkpoint
+          1         192         178          14          14           0           0  grown into the gap
+          2         384         185         199          23           1         176  moved to the top
+
+        sites at checkpoint 1: grown into the gap
+               pins   own pages        live     padding      blocks  worst line  site
+                  0           0         170           6           1           5  Buffer::grow(int, int)
+                  0           0           8           8           1           3  tail
+
+        sites at checkpoint 2: moved to the top
+               pins   own pages        live     padding      blocks  worst line  site
+                176           0           8           8           1           3  tail
+                  0           0         177          15           1           7  (none)
+
+        """,
+    }
+  })
+}
+
+test "a realloc's block may move, even when its address is the same" with scenarios {
+  with_tool(() => {
+    input = """
+      alloc 1 64
+      alloc 2 16
+      alloc 3 32
+      alloc 4 16
+      alloc 5 200
+      alloc 6 16
+      free 1
+      free 3
+      realloc 5 5 20
+      checkpoint shrunk
+      free 5
+      checkpoint freed
+
+      """
+    expect run_command("- -p best-fit", input: input) == CommandResult {
+      stdout: """
+        best-fit, 8 by 8 pixels of 8 bytes
+          #         top        live  above live     padding   free runs largest run  checkpoint
+          1         352          68         284          12           2         208  shrunk
+          2         352          48         304           0           3         208  freed
+
+        """,
+    }
+  })
+}
+
+test "a realloc can change a block's size class" with scenarios {
+  with_tool(() => {
+    input = """
+      alloc 0xa0 24 list
+      alloc 0xb0 5000 page
+      realloc 0xa0 0xc0 130 list
+      checkpoint another class
+      realloc 0xc0 0xc0 20000 list
+      checkpoint whole pages
+
+      """
+    expect run_command("- -p size-class", input: input) == CommandResult {
+      stdout: """
+        size-class, 64 by 64 pixels of 16 bytes
+          #         top        live  above live     padding   free runs largest run  checkpoint
+          1       24576        5130       19446        3222           1       16224  another class
+          2       45056       25000       20056        3672           1       16384  whole pages
+
+        """,
+    }
+  })
+}
+
+test "a realloc with a null pointer is an alloc, a free or a failure" with scenarios {
+  with_tool(() => {
+    input = """
+      realloc (nil) 0x10 40 first
+      realloc (nil) 0x20 10 second
+      realloc 0x10 (nil) 999999 failed
+      realloc (nil) (nil) 64
+      realloc (nil) (nil) 0
+      checkpoint both live
+      realloc 0x10 (nil) 0 gone
+      realloc 0x20 0x20 0 empty
+      checkpoint one left
+
+      """
+    expect run_command("- --sites 3", input: input) == CommandResult {
+      stdout: """
+        first-fit, 2 by 2 pixels of 16 bytes
+          #         top        live  above live     padding   free runs largest run  checkpoint
+          1          64          50          14          14           0           0  both live
+          2          16           0          16          16           0           0  one left
+
+        sites at checkpoint 1: both live
+               pins   own pages        live     padding      blocks  worst line  site
+                  0           0          40           8           1           1  first
+                  0           0          10           6           1           2  second
+
+        sites at checkpoint 2: one left
+               pins   own pages        live     padding      blocks  worst line  site
+                  0        4096           0          16           1           8  empty
+
+        """,
+    }
+  })
+}
+
+test "a free of a realloc's old address is a double free" with scenarios {
+  with_tool(() => {
+    input = """
+      alloc 0x10 16
+      alloc 0x20 16
+      realloc 0x10 0x30 48
+      free 0x10
+      checkpoint
+
+      """
+    expect run_command("-", input: input) == CommandResult {
+      exit_code: 1,
+      stderr: "heapmap: line 4: double free of 0x10, which line 3 freed\n",
+      stdout: """
+        first-fit, 4 by 4 pixels of 8 bytes
+          #         top        live  above live     padding   free runs largest run  checkpoint
+          1          80          64          16           0           1          16
+
+        """,
+    }
+  })
+}
+
+test "a realloc takes its block away from the old site" with scenarios {
+  with_tool(() => {
+    expect run_command("- --mark make", input: "alloc 1 16 make\nrealloc 1 2 32 grow\ncheckpoint\n")
+      == CommandResult { exit_code: 2, stderr: nothing_to_mark("make") }
+  })
+}
+
+test "a realloc with a part missing stops the run, unless it's cut off" with scenarios {
+  with_tool(() => {
+    expect run_command("-", input: "alloc 1 16\ncheckpoint\nrealloc 1 32\n")
+      == CommandResult { exit_code: 2, stderr: "heapmap: line 3: expected realloc OLD NEW SIZE\n" }
+
+    expect run_command(
+      "-",
+      input: "alloc 0x10 16\nrealloc 0x10 0x20 100\ncheckpoint whole\nrealloc 0x20 0x3",
+    )
+      == CommandResult {
+        exit_code: 1,
+        stdout: "first-fit, 4 by 4 pixels of 8 bytes\n"
+          + header
+          + "  1         112         100          12          12           0           0  whole\n",
+        stderr: cut_and_skipped(4),
+      }
+  })
+}
+
+test "a refused realloc is reported once with its line, and changes nothing" with scenarios {
+  with_tool(() => {
+    start = "alloc 1 8 a\nalloc 2 8 b\nalloc 3 40 c\nrealloc 2 (nil) 0\n"
+    (line, message) = each(
+      ("realloc 9 4 8", "free of 0x9, which isn't live"),
+      ("realloc 9 3 8", "free of 0x9, which isn't live"),
+      ("realloc 2 2 8", "double free of 0x2, which line 4 freed"),
+      ("realloc 2 (nil) 0", "double free of 0x2, which line 4 freed"),
+      ("realloc 1 3 8", "alloc at 0x3, which is still live"),
+      ("realloc (nil) 3 8", "alloc at 0x3, which is still live"),
+      (
+        "realloc 1 1 0x1000000000000000",
+        "no room for 1152921504606846976 bytes in the address space",
+      ),
+    )
+
+    clean = run_command("- --sites 3 -o clean", input: start)
+    expect run_command("- --sites 3", input: "{start}{line}\n")
+      == CommandResult { ..clean, exit_code: 1, stderr: "heapmap: line 5: {message}\n" }
+    expect read_file("maps/first-fit-0001.svg") == read_file("clean/first-fit-0001.svg")
+  })
+}
+
+test "the help and the message for an unknown line mention realloc" with scenarios {
+  with_tool(() => {
+    expect run_command("--help").stdout.contains("realloc OLD NEW SIZE [SITE]")
+    expect run_command("-", input: "calloc 1 2 3\n") == CommandResult {
+      exit_code: 2,
+      stderr: "heapmap: line 1: expected alloc, free, realloc or checkpoint\n",
+    }
+  })
+}

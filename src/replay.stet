@@ -191,6 +191,8 @@ pub fn Replay.apply(edit self, step: Step) {
   match step.event {
     :alloc(address, size, site) => @alloc(address, size, Origin { site, line: step.line })
     :free(address) => @free(address, step.line)
+    :realloc(call) =>
+      @realloc(call.from, call.to, call.size, Origin { site: call.site, line: step.line })
     :checkpoint(_) => {}
   }
 }

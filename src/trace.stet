@@ -8,24 +8,29 @@ pub type Address = u64
 pub type Line =
   | alloc(address: Address, size: u64, site: Str)
   | free(address: Address)
+  | realloc(from: Address, to: Address, size: u64, site: Str)
   | checkpoint(label: Str)
 
 // What's kept of a line.
 pub type Event =
   | alloc(address: Address, size: u64, site: Site)
   | free(address: Address)
+  | realloc(Box<Realloc>)  // It's the largest case, and would make every step larger.
   | checkpoint(label: Text)
 
+pub data Realloc { from: Address, to: Address, size: u64, site: Site }
+
 pub table Malformed | message: Str {
-  unknown_event     | "expected alloc, free or checkpoint"
+  unknown_event     | "expected alloc, free, realloc or checkpoint"
   bad_alloc         | "expected alloc ADDRESS SIZE"
   bad_free          | "expected free ADDRESS"
+  bad_realloc       | "expected realloc OLD NEW SIZE"
   bad_number        | "expected a number below 2^64, in decimal or as 0x and hex digits"
   bad_label         | "the checkpoint's label isn't UTF-8"
   bad_site          | "the alloc's site isn't UTF-8"
 }
 
-// Returns none for a blank line, a comment, or an alloc or a free of a null pointer.
+// Returns none for a blank line, a comment, a free of a null pointer, or a call that failed.
 pub fn parse(line: [u8]) -> Line? {
   var words = line.words()
   keyword = try words.next()
@@ -36,12 +41,8 @@ pub fn parse(line: [u8]) -> Line? {
 
     // A failed allocation's size and site have to be valid too.
     asked = parse_number(size)
-    site = rest_of(line, [keyword, address, size]).utf8() else fail Malformed.bad_site
-    return :alloc(
-      try parse_address(address),
-      asked,
-      if site.is_empty() { sites.unnamed } else { site },
-    )
+    site = parse_site(rest_of(line, [keyword, address, size]))
+    return :alloc(try parse_address(address), asked, site)
   }
 
   if keyword == "free" {
@@ -49,8 +50,26 @@ pub fn parse(line: [u8]) -> Line? {
     return :free(try parse_address(address))
   }
 
+  if keyword == "realloc" {
+    (some(from), some(to), some(size)) =
+      (words.next(), words.next(), words.next()) else fail Malformed.bad_realloc
+    asked = parse_number(size)
+    site = parse_site(rest_of(line, [keyword, from, to, size]))
+    return realloc_line(parse_address(from), parse_address(to), asked, site)
+  }
+
   if keyword != "checkpoint" { fail Malformed.unknown_event }
   :checkpoint(rest_of(line, [keyword]).utf8() else fail Malformed.bad_label)
+}
+
+// Null pointers go as in glibc.
+fn realloc_line(from: Address?, to: Address?, size: u64, site: Str) -> Line? {
+  match (from, to) {
+    (some(passed), some(returned)) => :realloc(passed, returned, size, site)
+    (none, some(returned)) => :alloc(returned, size, site)
+    (some(passed), none) if size == 0 => :free(passed)
+    (_, none) => none
+  }
 }
 
 // What follows the line's first words, trimmed.
@@ -58,6 +77,10 @@ fn rest_of(line: [u8], first_words: [[u8]]) -> [u8] {
   var rest = line.trim()
   for word in first_words { rest = rest[word.size..].trim() }
   rest
+}
+
+fn parse_site(rest: [u8]) -> Str {
+  if rest.is_empty() { sites.unnamed } else { rest.utf8() else fail Malformed.bad_site }
 }
 
 // Returns none for a null pointer, as glibc's %p prints it. 0 is an ordinary address.
@@ -113,6 +136,8 @@ pub fn Trace.add_line(edit self, text: [u8]) {
     none => return
     :alloc(address, size, site) => :alloc(address, size, @sites.find_or_add(site))
     :free(address) => :free(address)
+    :realloc(from, to, size, site) =>
+      :realloc(Box.of(Realloc { from, to, size, site: @sites.find_or_add(site) }))
     :checkpoint(label) => :checkpoint(label)
   }
 
