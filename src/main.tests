@@ -158,6 +158,7 @@ test "a last line that may be cut off is read, with a warning" with scenarios {
 // It has a byte-order mark, both line endings, and characters of several bytes.
 const recording = "\u{feff}alloc 0x10 100\r\n# note\nalloc 32 4096 né f\n\r\ncheckpoint café\r\n"
   + " free 0x10 \ncheckpoint\nalloc 0x30 24\nfree (nil)\nalloc (nil) 16\nfree 32\ncheckpoint last\n"
+  + "realloc (nil) 7 8\nrealloc 7 (nil) 0x40\nrealloc 7 70 200 g\ncheckpoint grown\n"
 
 test "wherever a trace is cut, it says so, and each whole checkpoint is shown" with scenarios {
   kept = recording.bytes[..each(0..=recording.size)]
@@ -470,45 +471,70 @@ data Expected { lines: List<Text> = [], messages: List<Text> = [], checkpoints: 
 // How a trace ends: with a line feed, without one, or with the start of one more line.
 type Ending = whole | no_newline | cut_off
 
+// A null pointer is none.
+fn pointer(address: u64?) -> Text {
+  if address is some(number) { "{number}" } else { "(nil)" }
+}
+
 fn random_run(edit rng: random.Rng, placement: Placement) -> Expected {
   var expected = Expected {}, live = List<Placed>(), freed_on = Map<u64, Int>(), born = 0
   largest = [40, 300, 5000][rng.below(3)]
   for line in 1..=60 {
     address = u64(rng.below(10))
-    found = live.find_where(each => each.address == address)
-    prefix = "heapmap: line {line}:"
-    kind = rng.below(10)
+    var asked = rng.below(largest)
+    site = rng.below(site_names.size)
+    name = if site == 0 and rng.below(2) == 0 { "" } else { site_names[site][..] }
+
+    // What the line would free, and what it would then allocate.
+    var from: u64? = none, to: u64? = none
+    kind = rng.below(14)
     if line % 20 == 0 {
       expected.lines.push("checkpoint")
       expected.checkpoints.push(seen_now(live, born))
     } else if kind == 0 {
       expected.lines.push(["", "# a comment", "free (nil)", "alloc (nil) 64 a"][rng.below(4)])
     } else if kind <= 4 {
+      from = address
       expected.lines.push("free {address}")
-      if found is some(at) {
-        _ = live.remove(at)
-        freed_on[address] = line
-      } else if freed_on.get(address) is some(earlier) {
-        expected.messages.push("{prefix} double free of 0x{address}, which line {earlier} freed")
-      } else {
-        expected.messages.push("{prefix} free of 0x{address}, which isn't live")
-      }
-    } else {
-      asked = rng.below(largest)
-      site = rng.below(site_names.size)
-      name = if site == 0 and rng.below(2) == 0 { "" } else { site_names[site][..] }
+    } else if kind <= 9 {
+      to = address
       expected.lines.push("alloc {address} {asked} {name}".trim_end())
-      if found is none {
-        born += 1
-        (start, size, slab) = model_place(placement, live, asked)
-        live.push(Placed {
-          address,
-          block: Block { start, size, asked, born, origin: Origin { site, line } },
-          slab,
-        })
-      } else {
-        expected.messages.push("{prefix} alloc at 0x{address}, which is still live")
-      }
+    } else {
+      if rng.below(5) > 0 { from = address }
+      if rng.below(5) > 0 { to = [address, u64(rng.below(10))][rng.below(2)] }
+      if rng.below(3) == 0 { asked = 0 }
+      expected.lines.push("realloc {pointer(from)} {pointer(to)} {asked} {name}".trim_end())
+      if to is none and asked > 0 { continue }
+    }
+
+    prefix = "heapmap: line {line}:"
+    others = live.filter(each => each.address != from)
+    if from is some(freed) and others.size == live.size {
+      expected.messages.push(
+        if freed_on.get(freed) is some(earlier) {
+          "{prefix} double free of 0x{freed}, which line {earlier} freed"
+        } else {
+          "{prefix} free of 0x{freed}, which isn't live"
+        }
+      )
+      continue
+    }
+
+    if others.first_where(each => each.address == to) is some(holder) {
+      expected.messages.push("{prefix} alloc at 0x{holder.address}, which is still live")
+      continue
+    }
+
+    live = others
+    if from is some(freed) { freed_on[freed] = line }
+    if to is some(allocated) {
+      born += 1
+      (start, size, slab) = model_place(placement, live, asked)
+      live.push(Placed {
+        address: allocated,
+        block: Block { start, size, asked, born, origin: Origin { site, line } },
+        slab,
+      })
     }
   }
 
@@ -602,7 +628,12 @@ test "naming sites changes no figure and no unmarked picture" (
 ) with scenarios {
   var rng = random.new(seed)
   named = random_run(edit rng, placement).lines
-  unnamed = named.map(line => line.words().list().first_items(3).join(" "))
+  unnamed = named.map(
+    line => line.words()
+      .list()
+      .first_items(if line.starts_with("realloc") { 4 } else { 3 })
+      .join(" ")
+  )
   with_tool(() => {
     command = "- -p {placement.title} -f {format.name} --side 8"
     expect run_command("{command} -o named", input: named.join("\n") + "\n")
@@ -616,7 +647,7 @@ test "naming sites changes no figure and no unmarked picture" (
 }
 
 // A line for a free of null, or for an allocation that failed.
-type NullLine = free | alloc(size: u64)
+type NullLine = free | alloc(size: u64) | realloc(from: u8?, size: u64)
 
 test "null lines change no figure and no picture, wherever they are" (
   placement: Placement,
@@ -629,7 +660,13 @@ test "null lines change no figure and no picture, wherever they are" (
   plain = random_run(edit rng, placement).lines.filter(line => not line.contains("(nil)"))
   var with_nulls = copy plain
   for null in [first] + more {
-    line: Text = if null is :alloc(size) { "alloc (nil) {size}" } else { "free (nil)" }
+    line: Text = match null {
+      :free => "free (nil)"
+      :alloc(size) => "alloc (nil) {size}"
+      :realloc(none, size) => "realloc (nil) (nil) {size}"
+      :realloc(some(from), size) => "realloc {from % 10} (nil) {max(size, 1)}"
+    }
+
     with_nulls.insert(rng.below(with_nulls.size + 1), line)
   }
 
@@ -1081,6 +1118,55 @@ test "the help and the message for an unknown line mention realloc" with scenari
     expect run_command("-", input: "calloc 1 2 3\n") == CommandResult {
       exit_code: 2,
       stderr: "heapmap: line 1: expected alloc, free, realloc or checkpoint\n",
+    }
+  })
+}
+
+// A good recording, with its reallocs as one line each, and again as frees and allocs. Each call
+// takes two lines of both, so that a block has the same line in each.
+fn recorded_both_ways(edit rng: random.Rng) -> (Text, Text) {
+  var joined = "", apart = "", live = List<u64>()
+  for call in 1..=90 {
+    from: u64? = if live.is_empty() or rng.below(2) == 0 {
+      none
+    } else {
+      live.swap_remove(rng.below(live.size))
+    }
+
+    to: u64? = [none, from, u64(call), u64(call)][rng.below(4)]
+    size = [0, 0, 17, 48, 130, 3500, 4097, 20_000][rng.below(8)]
+    site = site_names[rng.below(site_names.size)]
+    joined.add("\nrealloc {pointer(from)} {pointer(to)} {size} {site}\n")
+
+    has_failed = to is none and size > 0
+    apart.add(
+      "free {pointer(if has_failed { none } else { from })}\nalloc {pointer(to)} {size} {site}\n"
+    )
+    if (if has_failed { from } else { to }) is some(address) { live.push(address) }
+    if call % 30 == 0 {
+      joined.add("checkpoint\n")
+      apart.add("checkpoint\n")
+    }
+  }
+
+  (joined, apart)
+}
+
+test "a good recording gives the same output and pictures, however its reallocs are written" (
+  placement: Placement,
+  format: Format,
+  seed: u64,
+) with scenarios {
+  var rng = random.new(seed)
+  (joined, apart) = recorded_both_ways(edit rng)
+  with_tool(() => {
+    command = "- -p {placement.title} -f {format.name} --side 16 --sites 3"
+    expected = CommandResult { stdout: run_command("{command} -o apart", input: apart).stdout }
+    expect run_command("{command} -o joined", input: joined) == expected
+    for number in 1..=3 {
+      name = "{placement.title}-000{number}.{format.name}"
+      picture = read_file_bytes("apart/{name}") else panic("{name} wasn't saved")
+      expect read_file_bytes("joined/{name}") == picture
     }
   })
 }

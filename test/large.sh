@@ -31,6 +31,35 @@ awk 'BEGIN { for (n = 1; n <= 200000; n++) print "alloc", n, 16, "site", n }' > 
 "$PROGRAM" sites.trace --sites 1 --mark 'site 7' --format ppm --side 4096 --out largest > sites
 same "$(tail -n 1 sites | tr -s ' ')" ' 0 3198976 3199984 0 199999 2 (199999 more)'
 
+# 440,000 reallocs, more than half of them of null, and the same calls as frees and allocs.
+awk 'BEGIN {
+  for (n = 1; n <= 440000; n++) {
+    slot = n * 7919 % 240007
+    from = slot in held ? held[slot] : "(nil)"
+    to = from != "(nil)" && n % 3 == 0 ? from : n
+    size = n * 31 % 601
+    print "realloc", from, to, size, "grow" > "joined.trace"
+    print "free", from "\nalloc", to, size, "grow" > "apart.trace"
+    held[slot] = to
+  }
+}'
+
+for placement in first-fit size-class; do
+  "$PROGRAM" joined.trace --placement $placement --out joined > table
+  same "$(cat table)" "$("$PROGRAM" apart.trace --placement $placement --out apart)"
+  cmp joined/$placement-0001.svg apart/$placement-0001.svg
+done
+
+# 100,000 reallocs with no room. Trying each on a copy of the heap wouldn't finish in time.
+awk 'BEGIN {
+  for (n = 1; n <= 200000; n++) print "alloc", n, 16
+  for (n = 1; n <= 200000; n += 2) print "free", n
+  for (n = 2; n <= 200000; n += 2) print "realloc", n, n, "0x1000000000000000"
+}' > refused.trace
+code=0
+"$PROGRAM" refused.trace > table 2> refusals || code=$?
+same "$code $(grep -c 'no room' refusals) $(awk 'NR == 3 { print $3 }' table)" '1 100000 1600000'
+
 # 200,000 holes, and then as many requests that fit none of them. A search that visited each hole
 # wouldn't finish in time.
 awk 'BEGIN {
