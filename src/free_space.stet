@@ -101,6 +101,14 @@ pub fn FreeSpace.release(edit self, span: Span) {
 // Whether `reserve` would find room.
 pub fn FreeSpace.can_reserve(self, size: Offset) -> Bool {
   require size > 0
+  claim result == has_room(@taken, size)
+
+  proof free_spans_are_known(self)
+  proof gaps_are_known(self)
+  prove if size <= capacity - @top { Span { start: @top, size }.is_free(@taken) }
+  prove every gap: Span {
+    if @gaps.has(gap) and gap.size >= size { Span { start: gap.start, size }.is_free(@taken) }
+  }
 
   size <= capacity - @top or @gaps.find(size, :first) is not none
 }
@@ -109,7 +117,9 @@ pub fn FreeSpace.can_reserve(self, size: Offset) -> Bool {
 pub fn FreeSpace.can_reserve_without(self, span: Span, size: Offset) -> Bool {
   require size > 0
   proved require @taken.has(span)
+  claim result == has_room(@taken.without(span), size)
 
+  proof gaps_are_known(self)
   if @can_reserve(size) { return true }
 
   low = @gaps.ending_at(span.start)?.start else span.start
@@ -117,6 +127,16 @@ pub fn FreeSpace.can_reserve_without(self, span: Span, size: Offset) -> Bool {
     capacity
   } else {
     @gaps.starting_at(span.end())?.end() else span.end()
+  }
+
+  prove if size <= high - low { Span { start: low, size }.is_free(@taken.without(span)) }
+  prove every free: Span {
+    if free.is_free(@taken.without(span)) {
+      free.is_free(@taken) or (low <= free.start and free.end() <= high)
+    }
+  } by {
+    prove low == 0 or is_accounted_for(low - 1, @gaps, @taken)
+    prove high == capacity or is_accounted_for(high, @gaps, @taken)
   }
 
   size <= high - low

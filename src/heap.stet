@@ -55,6 +55,7 @@ pub spec fn SimulatedHeap.at(self, start: Int) -> Block? {
 
 pub fn SimulatedHeap.get(self, start: Offset) -> Block {
   proved require @at(start) is not none
+  claim @at(start) == result
 
   @by_start.get(start) else panic("only a live block is looked up")
 }

@@ -46,6 +46,15 @@ pub spec fn Allocator.has_room(self, request: u64) -> Bool {
   }
 }
 
+// There would be room once the block was released, which `release` bears out.
+pub spec fn Allocator.has_room_without(self, block: Block, request: u64) -> Bool {
+  asked = Offset.of(request) else return false
+  match self {
+    :by_fit(_, _) => has_room(@taken().without(block.span()), @placement().block_size(asked))
+    :by_class(classes) => classes.has_room_without(block.span(), class_size(asked))
+  }
+}
+
 // What no placement can waste: the rounding of a request, and a slab at each end of the stretch.
 pub const max_slack = 48 * 1024
 
@@ -112,6 +121,9 @@ pub fn Allocator.release(edit self, block: Block) {
   proved require @taken().has(block.span())
   claim @placement() == (old self).placement()
   claim identical(@taken(), (old self).taken().without(block.span()))
+  claim every request: u64 {
+    @has_room(request) == (old self).has_room_without(block, request)
+  }
 
   match edit self {
     :by_fit(space, _) => space.release(block.span())
@@ -122,6 +134,7 @@ pub fn Allocator.release(edit self, block: Block) {
 // Whether `place` would find room, if the block were released first.
 pub fn Allocator.can_place_without(self, block: Block, request: u64) -> Bool {
   proved require @taken().has(block.span())
+  claim result == @has_room_without(block, request)
 
   asked = Offset.of(request) else return false
   match self {

@@ -151,6 +151,12 @@ pub fn Replay.free(edit self, address: Address, line: Int) {
     other == address or @block_of(other) == (old self).block_of(other)
   }
 
+  claim every request: u64 {
+    if (old self).block_of(address) is some(block) {
+      @allocator.has_room(request) == (old @allocator).has_room_without(block, request)
+    }
+  }
+
   start = @starts.swap_remove(address) else fail @why_not_live(address)
   @allocator.release(@heap.remove(start))
   @freed_on[address] = line
@@ -163,6 +169,39 @@ fn Replay.why_not_live(self, address: Address) -> Refusal {
 
 // Frees the block at `from`, and then allocates one at `to`, or else does neither.
 pub fn Replay.realloc(edit self, from: Address, to: Address, size: u64, origin: Origin) {
+  claim never panics except [
+    "deep recursion",
+    sorted.SortedMap.count_one_more,
+    too_many_allocations,
+  ]
+
+  // It leaves just what a free and then an alloc would, and is refused just when either would be.
+  claim if succeeds {
+    identical((old self).after_free_and_alloc(from, to, size, origin), self)
+  } else {
+    (old self).after_free_and_alloc(from, to, size, origin) is none
+  }
+
+  // A refused realloc doesn't lose the old block.
+  claim if fails { identical(self, old self) }
+
+  // It's one allocation, whose block starts at age 0, and the old address is no longer live.
+  claim if succeeds {
+    @allocations == old @allocations + 1
+      and (from == to or not @is_live(from))
+      and @block_of(to) is some(block)
+      and block.born == @allocations
+      and block.asked == size
+      and block.origin == origin
+  }
+
+  // No other block is moved, lost or replaced, even one that already has the new address.
+  claim every other: Address {
+    if other != from and (other != to or (old self).is_live(to)) {
+      @block_of(other) == (old self).block_of(other)
+    }
+  }
+
   start = @starts.get(from) else fail @why_not_live(from)
   if to != from and @starts.has(to) { fail Refusal.still_live(to) }
   if not @allocator.can_place_without(@heap.get(start), size) { fail Refusal.no_room(size) }

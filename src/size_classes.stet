@@ -86,6 +86,26 @@ pub spec fn SizeClasses.has_room(self, class: Int) -> Bool {
   @has_vacancy(class) or has_room(@pages.taken, if class > page_size { class } else { slab_size })
 }
 
+// The block is in a slab, and no other is.
+spec fn SizeClasses.is_last_in(self, block: Span, start: Int) -> Bool {
+  @slabs.value_of(start) is some(slab)
+    and every slot: Span { slab.is_taken(slot) == (slot == block) }
+}
+
+// Releasing the block gives back these pages.
+spec fn SizeClasses.frees(self, block: Span, pages: Span) -> Bool {
+  if block.size > page_size { return pages == block }
+  pages.size == slab_size and @is_last_in(block, pages.start)
+}
+
+// A released block leaves room for another of its class, and may give back pages.
+pub spec fn SizeClasses.has_room_without(self, block: Span, class: Int) -> Bool {
+  class == block.size or @has_room(class) or any pages: Span {
+    @frees(block, pages)
+      and has_room(@pages.taken.without(pages), if class > page_size { class } else { slab_size })
+  }
+}
+
 // Every slab has a live block, so slabs can hold back only the two ends of a free stretch.
 pub proof fn free_stretch_is_room(classes: SizeClasses, class: Offset, free: Span) {
   require class > 0 and free.is_free(classes.taken)
@@ -190,15 +210,21 @@ fn SizeClasses.reserve_in_new_slab(edit self, class: SmallClass) -> Span? {
 pub fn SizeClasses.release(edit self, block: Span) {
   proved require @taken.has(block)
   claim identical(@taken, (old @taken).without(block))
+  claim every class: Int {
+    @has_room(class) == (old self).has_room_without(block, class)
+  }
 
   if block.size > page_size {
     @pages.release(block)
+    prove block.is_free(@pages.taken)
   } else {
     start = @slab_holding(block)
     edit slab = @slabs.get(start) else panic("that slab was just found")
     slab.release(block)
     if slab.is_empty() {
+      prove (old self).frees(block, slab.pages)
       @pages.release(slab.pages)
+      prove slab.pages.is_free(@pages.taken)
       _ = @with_room.remove((block.size, start))
       _ = @slabs.remove(start)
     } else {
@@ -217,6 +243,11 @@ pub fn SizeClasses.release(edit self, block: Span) {
       (@slabs.value_of(start) is some(each) and each.is_taken(span))
         == (span != block and (old @slabs).value_of(start) is some(each) and each.is_taken(span))
     }
+
+    // Either the block's slot is now vacant, or its slab's pages are free.
+    prove if @slabs.value_of(start) is some(each) { each.is_vacant(block) }
+    prove @is_vacant(block) or has_room(@pages.taken, slab_size)
+    proof other_classes_keep_their_vacancies(old @slabs, @slabs, start, block.size)
   }
 
   @taken = proof_only(@taken.without(block))
@@ -226,6 +257,7 @@ pub fn SizeClasses.release(edit self, block: Span) {
 pub fn SizeClasses.can_reserve_without(self, block: Span, class: Offset) -> Bool {
   require class > 0
   proved require @taken.has(block)
+  claim result == @has_room_without(block, class)
 
   needed = if class > page_size { class } else { slab_size }
   if class == block.size or @pages.can_reserve(needed) { return true }
@@ -236,6 +268,7 @@ pub fn SizeClasses.can_reserve_without(self, block: Span, class: Offset) -> Bool
 // A large block gives back its own pages, and a slab's last block gives back the slab's.
 fn SizeClasses.pages_freed_with(self, block: Span) -> Span? {
   proved require @taken.has(block)
+  claim every pages: Span { (result == pages) == @frees(block, pages) }
 
   if block.size > page_size { return block }
 

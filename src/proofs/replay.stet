@@ -10,4 +10,18 @@ fn Replay.after(self, step: Step) -> Replay? {
   next
 }
 
+// This is none if either is refused.
+fn Replay.after_free_and_alloc(
+  self,
+  from: Address,
+  to: Address,
+  size: u64,
+  origin: Origin,
+) -> Replay? {
+  var next = copy self
+  next.free(from, origin.line) catch _ { return none }
+  next.alloc(to, size, origin) catch _ { return none }
+  next
+}
+
 fn Replay.snapshot_now(self) -> Snapshot? { @snapshot() }

@@ -21,3 +21,25 @@ proof fn lowest_slab_is_first(classes: SizeClasses, class: SmallClass, lowest: I
     }
   }
 }
+
+// A slab has slots of one class, so a change to it leaves the other classes as they were.
+proof fn other_classes_keep_their_vacancies(
+  before: sorted.SortedMap<Int, Slab>,
+  after: sorted.SortedMap<Int, Slab>,
+  changed: Int,
+  class: Int,
+) {
+  require every other: Int {
+    other == changed or identical(after.value_of(other), before.value_of(other))
+  }
+
+  require if before.value_of(changed) is some(slab) { slab.class == class }
+  require if after.value_of(changed) is some(slab) { slab.class == class }
+  claim every slot: Span {
+    slot.size == class
+      or (any start: Int { after.value_of(start) is some(slab) and slab.is_vacant(slot) })
+        == (any start: Int {
+          before.value_of(start) is some(slab) and slab.is_vacant(slot)
+        })
+  }
+}
