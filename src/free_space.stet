@@ -104,7 +104,6 @@ pub fn FreeSpace.can_reserve(self, size: Offset) -> Bool {
   claim result == has_room(@taken, size)
 
   proof free_spans_are_known(self)
-  proof gaps_are_known(self)
   prove if size <= capacity - @top { Span { start: @top, size }.is_free(@taken) }
   prove every gap: Span {
     if @gaps.has(gap) and gap.size >= size { Span { start: gap.start, size }.is_free(@taken) }
@@ -135,6 +134,7 @@ pub fn FreeSpace.can_reserve_without(self, span: Span, size: Offset) -> Bool {
       free.is_free(@taken) or (low <= free.start and free.end() <= high)
     }
   } by {
+    // The bytes on either side of the joined stretch are in no gap, so they're taken.
     prove low == 0 or is_accounted_for(low - 1, @gaps, @taken)
     prove high == capacity or is_accounted_for(high, @gaps, @taken)
   }
