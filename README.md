@@ -91,12 +91,12 @@ saves anything.
     alloc 0x7f00a0 100 read_request
     alloc 0x7f0110 24 Cache::put(Key const&)
     alloc 0x7f0130 8
+    realloc 0x7f0130 0x7f0150 64 Buffer::grow(int)
     free 0x7f00a0
     checkpoint after the first request
 
 Numbers are decimal, or hex after `0x`. An address is the one that your process got, and only names
-its block. Write a `realloc` as a `free` and an `alloc`. A checkpoint's label is optional, and a
-trace with no checkpoint gets one at its end.
+its block. A checkpoint's label is optional, and a trace with no checkpoint gets one at its end.
 
 An alloc's site is optional too. Like a label, it's the rest of the line, trimmed, and has to be
 UTF-8. An alloc without one has the site `(none)`, just as if that were written.
@@ -106,9 +106,22 @@ UTF-8. An alloc without one has the site `(none)`, just as if that were written.
 They age no block, and still count in line numbers. `0` and `0x0` are ordinary addresses, so if you
 write a recorder, print null as `(nil)`, or leave those lines out.
 
-A free of an address that isn't live is reported with its line, and changes nothing. The run goes
-on, and exits with 1. It exits with 2 for a bad option or a trace that it can't read, and with 3 if
-it can't write its output.
+`realloc OLD NEW SIZE [SITE]` has the address that your process passed in, and the one that it got
+back, which may be the same. It frees OLD's block, and then allocates SIZE bytes under the name NEW.
+The new block goes wherever an alloc's would, so it may move even if NEW is OLD. It counts as one
+allocation, starts at age 0, and has the realloc's site and line. If NEW differs, a later free of OLD
+is a double free. Null pointers go as in glibc:
+
+| Line | What it is |
+|-|-|
+| `realloc (nil) NEW SIZE` | An alloc |
+| `realloc OLD (nil) 0` | A free of OLD |
+| Any other whose NEW is `(nil)` | A call that failed, which is skipped in silence |
+
+A free of an address that isn't live is reported with its line, and changes nothing. So is a realloc
+whose OLD isn't live, whose NEW is another live block's, or whose SIZE has no room: it neither frees
+nor allocates. The run goes on, and exits with 1. It exits with 2 for a bad option or a trace that it
+can't read, and with 3 if it can't write its output.
 
 A process that's killed can leave its trace cut off, and nothing can tell whether the last line is
 whole. So if a trace isn't empty and its last byte isn't a line feed, there's one rule:
@@ -142,8 +155,11 @@ name is kept only once, so naming them adds next to nothing.
   placement, a free stretch that's 48 KiB longer than the request is room enough.
 - A free is refused just when its address isn't live, which includes a second free. Any other free
   removes its own block and no other.
-- A refused alloc or free changes nothing.
-- No alloc or free can crash, short of running out of memory or stack, or a count passing 2^48. The
+- A realloc leaves the heap just as a free of OLD and then an alloc of NEW would, and is refused just
+  when either of those would be. It counts as one allocation, and touches no other block. Reading
+  its line, and what its null pointers mean, are only tested.
+- A refused alloc, free or realloc changes nothing.
+- None of the three can crash, short of running out of memory or stack, or a count passing 2^48. The
   replay is quick, and its stack small, as long as the tree of gaps stays shallow. That's only
   tested, and a trace that's built to deepen the tree can take minutes.
 
@@ -167,8 +183,8 @@ name is kept only once, so naming them adds next to nothing.
   without the mark. Working out those shades can't crash.
 - No scale is chosen for a marked run, and so nothing is drawn, unless some checkpoint has a live
   block from the site.
-- A block keeps the site and the line that its alloc was given. Reading a site's name, and finding it
-  again for a row or for `--mark`, are only tested.
+- A block keeps the site and the line that its alloc or realloc was given. Reading a site's name, and
+  finding it again for a row or for `--mark`, are only tested.
 
 **A trace that's cut off**
 - A last line that's found to have no line feed is never an error, and costs none of the lines before
@@ -178,9 +194,11 @@ name is kept only once, so naming them adds next to nothing.
 numbers, the exit codes, printing the figures, the color of each shade, and writing SVG and PPM.
 Random traces are run through the command, and its figures, messages, sections and PPMs, marked or
 not, are compared with a model that goes a byte at a time. Placement is compared with a slow model
-too, on every class of slab and on full slabs. That `(nil)` lines change nothing is tested by adding
-them to random traces, and that naming sites changes nothing by taking the names out. The warning
-about an earlier run's pictures is tested by running several series into one folder.
+too, on every class of slab and on full slabs. That skipped `(nil)` lines change nothing is tested by
+adding them to random traces, and that naming sites changes nothing by taking the names out. Random
+good recordings are written with reallocs and with frees and allocs, and their output and pictures
+are compared. The warning about an earlier run's pictures is tested by running several series into
+one folder.
 
 **Checked as it runs:** the heap also checks each new block against its neighbors. That check is
 proved never to fail. Each path in an SVG is checked to be short enough for other tools to read.
