@@ -135,7 +135,8 @@ whole. So if a trace isn't empty and its last byte isn't a line feed, there's on
 A line that can't be parsed and does end in a line feed stops the run, with exit code 2.
 
 The trace is held in memory. Ten million lines take 20 to 50 seconds, and about 700 MB. Each site's
-name is kept only once, so naming them adds next to nothing.
+name is kept only once, so naming them adds next to nothing. A realloc costs about as much as the free
+and the alloc that it stands for.
 
 ## What's proved
 
