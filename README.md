@@ -146,19 +146,16 @@ and the alloc that it stands for.
   two levels a step, equals the plain one.
 
 **The heap**
-- Live blocks never overlap, since every placement proposes only free space. Each lies between
-  address 0 and the top of the heap.
+- Live blocks never overlap, and each lies between address 0 and the top of the heap.
 - First fit takes the lowest place that's free, and best fit the smallest gap that's large enough.
-  Size classes take the lowest free slot of the class, or else the first pages that fit. A class is
-  proved to hold its request with little waste. That the classes are the ones in NOTES.md is only
-  tested.
+  Size classes take the lowest free slot of the class, or else the first pages that fit. A class holds
+  its request with little waste. That the classes are the ones in NOTES.md is only tested.
 - An alloc is refused just when its address is live or its placement has no room for it. With any
   placement, a free stretch that's 48 KiB longer than the request is room enough.
 - A free is refused just when its address isn't live, which includes a second free. Any other free
   removes its own block and no other.
 - A realloc leaves the heap just as a free of OLD and then an alloc of NEW would, and is refused just
-  when either of those would be. It counts as one allocation, and touches no other block. Reading
-  its line, and what its null pointers mean, are only tested.
+  when either of those would be. It counts as one allocation, and touches no other block.
 - A refused alloc, free or realloc changes nothing.
 - None of the three can crash, short of running out of memory or stack, or a count passing 2^48. The
   replay is quick, and its stack small, as long as the tree of gaps stays shallow. That's only
@@ -168,9 +165,9 @@ and the alloc that it stands for.
 - It has the block of every live address, and no other block.
 - The top, the live total, the padding, the number of free runs and the largest one are right for
   those blocks.
-- With no site marked, a pixel is lit just when a live block has a byte at its curve position. It
-  then has the age of its oldest block, and is as full as its blocks make it, padding included. Any
-  other pixel is a gap if it starts below the top, and is above the top if it doesn't.
+- With no site marked, a pixel is lit just when a live block has a byte at its curve position. Its
+  shade shows the age of its oldest block, and how full it is, padding included. Any other pixel is
+  shown as a gap if it starts below the top, and otherwise as above the top.
 - The run's scale holds the heap of every checkpoint, and its greatest age is that of the oldest
   block at any of them. So no block is cropped, and working out a picture's shades can't crash. That
   the scale is no larger than it needs to be is only tested.
@@ -182,24 +179,28 @@ and the alloc that it stands for.
 - A pixel is marked just when one of the site's live blocks has a byte at its curve position. It then
   has the age of the oldest of those, and isn't dimmed. Any other live pixel is gray, and gaps are as
   without the mark. Working out those shades can't crash.
-- No scale is chosen for a marked run, and so nothing is drawn, unless some checkpoint has a live
-  block from the site.
-- A block keeps the site and the line that its alloc or realloc was given. Reading a site's name, and
-  finding it again for a row or for `--mark`, are only tested.
+- A run with `--mark` gets as far as drawing only if some checkpoint has a live block from the site.
+- A block keeps the site and the line of the alloc or realloc that made it.
 
 **A trace that's cut off**
-- A last line that's found to have no line feed is never an error, and costs none of the lines before
-  it. If it's skipped, it adds nothing. Finding it is only tested, by cutting a trace at every byte.
+- A last line with no line feed never gets the trace refused, and costs none of the lines before it.
+  If it's skipped, it adds nothing. Noticing that the line feed is missing, and choosing whether to
+  read the line or skip it, are only tested, by cutting a trace at every byte.
 
-**Only tested:** reading the trace and passing each line to the heap, the messages and their line
-numbers, the exit codes, printing the figures, the color of each shade, and writing SVG and PPM.
+**Only tested**
+- Reading the options and the trace, including what `(nil)` means, and passing each line to the heap.
+- Matching a site to its name, for a row or for `--mark`.
+- The messages, their line numbers and the exit codes.
+- Printing the figures, and working out `above live` from the top and the live total.
+- The color of each shade, and writing SVG and PPM.
+
 Random traces are run through the command, and its figures, messages, sections and PPMs, marked or
 not, are compared with a model that goes a byte at a time. Placement is compared with a slow model
-too, on every class of slab and on full slabs. That skipped `(nil)` lines change nothing is tested by
-adding them to random traces, and that naming sites changes nothing by taking the names out. Random
-good recordings are written with reallocs and with frees and allocs, and their output and pictures
-are compared. The warning about an earlier run's pictures is tested by running several series into
-one folder.
+too, on every class of slab and on full slabs. That skipped `(nil)` lines change nothing is tested
+by adding them to random traces, and that naming sites changes nothing by taking the names out.
+Random good recordings are written with reallocs and with frees and allocs, and their output and
+pictures are compared. The warning about an earlier run's pictures is tested by running several
+series into one folder.
 
 **Checked as it runs:** the heap also checks each new block against its neighbors. That check is
 proved never to fail. Each path in an SVG is checked to be short enough for other tools to read.
