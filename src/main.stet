@@ -11,7 +11,7 @@ import ./picture
 import ./placement { Placement }
 import ./ppm
 import ./ranking { RowLimit }
-import ./replay { Checkpoint, Replay, is_checkpoint_of, replayed, snapshot_at }
+import ./replay { Checkpoint, Replay, final_snapshot, is_checkpoint_of, replayed, snapshot_at }
 import ./report
 import ./scale { Extent, Scale, is_ever_live }
 import ./sites { Site }
@@ -201,6 +201,17 @@ fn show_checkpoints(
   options: Options,
 ) -> u8 {
   proved require chosen.can_show_all(trace, options.placement)
+
+  // The last picture and the last row are of the heap as the trace leaves it.
+  claim if succeeds {
+    last save_picture(checkpoint: drawn) returned _
+      and identical(final_snapshot(trace, options.placement), drawn.snapshot)
+  }
+
+  claim if succeeds {
+    last report.row(printed) returned _
+      and identical(final_snapshot(trace, options.placement), printed.snapshot)
+  }
 
   var replay = Replay.new(options.placement), number = 0, sections = ""
   var exit_code: u8 = if trace.unended?.is_skipped == true { exit_refused_lines } else { 0 }

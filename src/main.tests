@@ -440,9 +440,9 @@ const site_names: List<Text> = ["(none)", "b", "a", "B", "a  b", "é"]
 
 // The heap at a checkpoint, with the age and the site of each byte's block, or none for a free
 // byte.
-data Seen { ages: List<Int?>, sites: List<Int?>, blocks: List<Block>, live: Int }
+data Seen { label: Text, ages: List<Int?>, sites: List<Int?>, blocks: List<Block>, live: Int }
 
-fn seen_now(live: [Placed], allocations: Int) -> Seen {
+fn seen_now(label: Str, live: [Placed], allocations: Int) -> Seen {
   var ages = List<Int?>(), sites = List<Int?>()
   blocks = live.map(each => each.block).sorted_by(block => block.start)
   for block in blocks {
@@ -452,13 +452,13 @@ fn seen_now(live: [Placed], allocations: Int) -> Seen {
     sites.grow_by(block.size, Int(block.origin.site))
   }
 
-  Seen { ages, sites, blocks, live: live.sum(each => each.block.asked) }
+  Seen { label, ages, sites, blocks, live: live.sum(each => each.block.asked) }
 }
 
 fn Seen.row(self, number: Int) -> Text {
   runs = @ages.chunks_by(age => age is none).filter(run => run[0] is none).map(run => run.size)
   (top, padding) = (@ages.size, @ages.count(age => age is not none) - @live)
-  "{number} {top} {@live} {top - @live} {padding} {runs.size} {runs.max() else 0}"
+  "{number} {top} {@live} {top - @live} {padding} {runs.size} {runs.max() else 0} {@label}".trim_end()
 }
 
 fn Seen.free_bytes_below(self, block: Block) -> Int {
@@ -492,8 +492,9 @@ fn Seen.section(self, number: Int, limit: Int) -> Text {
     listed.push((@share(ranked[limit..]), "({ranked.size - limit} more)"))
   }
 
-  var section = "\nsites at checkpoint {number}\n"
-    + "       pins   own pages        live     padding      blocks  worst line  site\n"
+  var section =
+    "\nsites at checkpoint {number}{if @label.is_empty() { "" } else { ": " }}{@label}\n"
+      + "       pins   own pages        live     padding      blocks  worst line  site\n"
   for (numbers, name) in listed {
     section.add("{numbers.map(figure => "{figure}".pad_start(11)).join(" ")}  {name}\n")
   }
@@ -559,12 +560,18 @@ fn pointer(address: u64?) -> Text {
   if address is some(number) { "{number}" } else { "(nil)" }
 }
 
+// No heap has room for this many bytes.
+const too_large = 1 << 61
+
 fn random_run(edit rng: random.Rng, placement: Placement) -> Expected {
   var expected = Expected {}, live = List<Placed>(), freed_on = Map<u64, Int>(), born = 0
   largest = [40, 300, 5000][rng.below(3)]
-  for line in 1..=60 {
+  var last_change = 0
+
+  // The last checkpoint is on line 60. A short tail is often all skipped or refused.
+  for line in 1..=60 + [0, 1, 2, 3, 19][rng.below(5)] {
     address = u64(rng.below(10))
-    var asked = rng.below(largest)
+    var asked = if rng.below(15) == 0 { too_large } else { rng.below(largest) }
     site = rng.below(site_names.size)
     name = if site == 0 and rng.below(2) == 0 { "" } else { site_names[site][..] }
 
@@ -573,7 +580,7 @@ fn random_run(edit rng: random.Rng, placement: Placement) -> Expected {
     kind = rng.below(14)
     if line % 20 == 0 {
       expected.lines.push("checkpoint")
-      expected.checkpoints.push(seen_now(live, born))
+      expected.checkpoints.push(seen_now("", live, born))
     } else if kind == 0 {
       expected.lines.push(["", "# a comment", "free (nil)", "alloc (nil) 64 a"][rng.below(4)])
     } else if kind <= 4 {
@@ -608,6 +615,12 @@ fn random_run(edit rng: random.Rng, placement: Placement) -> Expected {
       continue
     }
 
+    if to is not none and asked == too_large {
+      expected.messages.push("{prefix} no room for {asked} bytes in the address space")
+      continue
+    }
+
+    if from is not none or to is not none { last_change = line }
     live = others
     if from is some(freed) { freed_on[freed] = line }
     if to is some(allocated) {
@@ -619,6 +632,10 @@ fn random_run(edit rng: random.Rng, placement: Placement) -> Expected {
         slab,
       })
     }
+  }
+
+  if last_change > 60 {
+    expected.checkpoints.push(seen_now("end of trace", live, born))
   }
 
   expected
@@ -637,6 +654,7 @@ test "the figures, messages and pictures are those found a byte at a time" (
   bytes_per_pixel = max(top.ceil_div(side * side), 1) + rng.below(3)
   (tail, warning) = match ending {
     :whole => ("\n", "")
+    :no_newline if expected.lines.last() == "" => ("", "")
     :no_newline => ("", may_be_cut(expected.lines.size))
     :cut_off => ("\nalloc 1", cut_and_skipped(expected.lines.size + 1))
   }
@@ -649,7 +667,8 @@ test "the figures, messages and pictures are those found a byte at a time" (
     expect result.stderr == warning + expected.messages.map(message => "{message}\n").join("")
     expect result.exit_code
       == if expected.messages.is_empty() and ending is not :cut_off { 0 } else { 1 }
-    expect rows(result).size == 3
+    expect rows(result).size == expected.checkpoints.size
+    expect read_file_bytes("maps/{placement.title}-000{rows(result).size + 1}.ppm") is none
     for at, seen in expected.checkpoints {
       expect rows(result)[at] == seen.row(at + 1)
       expect read_file_bytes("maps/{placement.title}-000{at + 1}.ppm")
@@ -704,13 +723,34 @@ test "marked pictures are those found a byte at a time, and nothing printed chan
   })
 }
 
+test "a trace that goes on to change the heap runs just as if it ended with a checkpoint" (
+  placement: Placement,
+  seed: u64,
+) with scenarios {
+  var rng = random.new(seed)
+  input = random_run(edit rng, placement).lines.join("\n")
+    + "\nalloc 10 20000 late\n"
+    + ["", "free 10\n", "realloc 10 11 8 late\n", "free 11\n"][rng.below(4)]
+  mark = ["", "--mark late", "--mark a"][rng.below(3)]
+  with_tool(() => {
+    command = "- -p {placement.title} --sites 2 {mark}"
+    expect run_command("{command} -o implied", input: input)
+      == run_command("{command} -o written", input: input + "checkpoint end of trace\n")
+    for number in 1..=5 {
+      name = "{placement.title}-000{number}.svg"
+      expect read_file("implied/{name}") == read_file("written/{name}")
+    }
+  })
+}
+
 test "naming sites changes no figure and no unmarked picture" (
   placement: Placement,
   format: Format,
   seed: u64,
 ) with scenarios {
   var rng = random.new(seed)
-  named = random_run(edit rng, placement).lines
+  expected = random_run(edit rng, placement)
+  named = expected.lines
   unnamed = named.map(
     line => line.words()
       .list()
@@ -721,7 +761,7 @@ test "naming sites changes no figure and no unmarked picture" (
     command = "- -p {placement.title} -f {format.name} --side 8"
     expect run_command("{command} -o named", input: named.join("\n") + "\n")
       == run_command("{command} -o unnamed", input: unnamed.join("\n") + "\n")
-    for number in 1..=3 {
+    for number in 1..=expected.checkpoints.size {
       name = "{placement.title}-000{number}.{format.name}"
       picture = read_file_bytes("unnamed/{name}") else panic("{name} wasn't saved")
       expect read_file_bytes("named/{name}") == picture
@@ -759,7 +799,7 @@ test "null lines change no figure and no picture, wherever they are" (
     after = run_command("{command} -o nulls", input: with_nulls.join("\n") + "\n")
     expect after.stdout == before.stdout and after.exit_code == before.exit_code
     expect after.stderr.lines().size == before.stderr.lines().size
-    for number in 1..=3 {
+    for number in 1..=rows(before).size {
       name = "{placement.title}-000{number}.{format.name}"
       picture = read_file_bytes("plain/{name}") else panic("{name} wasn't saved")
       expect read_file_bytes("nulls/{name}") == picture

@@ -252,5 +252,10 @@ pub spec fn is_checkpoint_of(snapshot: Snapshot, trace: Trace, placement: Placem
   any at in 0..trace.steps.size { identical(snapshot_at(trace, placement, at), snapshot) }
 }
 
+// The heap as the trace leaves it.
+pub spec fn final_snapshot(trace: Trace, placement: Placement) -> Snapshot? {
+  (try replayed(trace, placement, trace.steps.size)).snapshot_now()
+}
+
 // Checkpoints are numbered from 1.
 pub data Checkpoint { number: Int, label: Text, snapshot: Snapshot }
