@@ -21,7 +21,7 @@
 7. An alloc is refused only if its address is live or its placement has no room for it, and it then
    changes nothing.
 8. Wherever a good trace is cut, each checkpoint whose line is whole is still shown, with the same
-   figures.
+   figures, unless a scale that was asked for would crop the heap as the cut leaves it.
 9. Adding or removing the `(nil)` lines that are skipped, which are a free of null and an alloc or a
    realloc that failed, changes no figure and no picture. A `worst line` is a line's number, so it
    moves with its line.
@@ -33,6 +33,9 @@
     or as frees and allocs.
 14. A realloc is refused only if its free would be, or its alloc would be once the old block is gone.
     It's then reported with its line and changes nothing, so a live OLD keeps its block.
+15. The last row and picture always show the heap as the trace leaves it.
+16. A refused or skipped line adds no row, and changes no figure or picture.
+17. Every checkpoint that the trace names keeps its figures, whatever lines come after it.
 
 ## Other rules
 - A trace's addresses are the recorded process's, and only name blocks. The simulated heap chooses
@@ -41,6 +44,9 @@
   its site has to be UTF-8. A realloc that failed is skipped even if its OLD isn't live.
 - A refused realloc gets one message, which is the one that its free or its alloc would have got. If
   both are bad, it's the free's.
+- The lines after the last checkpoint bring about `end of trace` even if they undo each other, or
+  that checkpoint has the same label. Whether there's room depends on the placement, so one placement
+  can have that row where another doesn't.
 - A trace is trusted. One that's built against the hash in the tree of gaps may take minutes.
 - The top of the heap comes down. It's the end of the highest live block, and not a high-water mark.
 - The live total is the bytes that were asked for, so padding counts as bloat. It's still part of

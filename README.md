@@ -96,7 +96,13 @@ saves anything.
     checkpoint after the first request
 
 Numbers are decimal, or hex after `0x`. An address is the one that your process got, and only names
-its block. A checkpoint's label is optional, and a trace with no checkpoint gets one at its end.
+its block. A checkpoint's label is optional.
+
+The last row and picture always show the heap as the trace leaves it. If any line after the last
+checkpoint allocated or freed a block, or the trace has no checkpoint, the run goes just as if the
+trace ended with `checkpoint end of trace`. That checkpoint counts like any other, so a scale that
+would crop it is refused, even if the trace was cut off. Comments, skipped lines and refused lines
+never bring it about.
 
 An alloc's site is optional too. Like a label, it's the rest of the line, trimmed, and has to be
 UTF-8. An alloc without one has the site `(none)`, just as if that were written.
@@ -172,6 +178,11 @@ and the alloc that it stands for.
   block at any of them. So no block is cropped, and working out a picture's shades can't crash. That
   the scale is no larger than it needs to be is only tested.
 
+**The end of the trace**
+- In a run that finishes, the last row is made and the last picture is drawn from the heap as the
+  trace leaves it. The scale holds that heap too. That `end of trace` is added only when it's called
+  for is only tested.
+
 **Sites**
 - Every live block is counted in exactly one row, and the rows' pins, live and padding add up to the
   top. Each row's figures are right for its blocks, and so are its own pages and its worst line.
@@ -195,9 +206,11 @@ and the alloc that it stands for.
 - The color of each shade, and writing SVG and PPM.
 
 Random traces are run through the command, and its figures, messages, sections and PPMs, marked or
-not, are compared with a model that goes a byte at a time. Placement is compared with a slow model
-too, on every class of slab and on full slabs. That skipped `(nil)` lines change nothing is tested
-by adding them to random traces, and that naming sites changes nothing by taking the names out.
+not, are compared with a model that goes a byte at a time. Most go on past their last checkpoint, and
+such runs are also compared with ones that have `checkpoint end of trace` written out. Placement is
+compared with a slow model too, on every class of slab and on full slabs. That skipped `(nil)` lines
+change nothing is tested by adding them to random traces, and that naming sites changes nothing by
+taking the names out.
 Random good recordings are written with reallocs and with frees and allocs, and their output and
 pictures are compared. The warning about an earlier run's pictures is tested by running several
 series into one folder.

@@ -11,10 +11,12 @@ import ./picture
 import ./placement { Placement }
 import ./ppm
 import ./ranking { RowLimit }
-import ./replay { Checkpoint, Replay, final_snapshot, is_checkpoint_of, replayed, snapshot_at }
+import ./replay {
+  Checkpoint, Replay, final_snapshot, is_checkpoint_of, replayed, snapshot_after, snapshot_at,
+}
 import ./report
 import ./scale { Extent, Scale, is_ever_live }
-import ./sites { Site }
+import ./sites { Site, Sites }
 import ./svg
 import ./trace { BadLine, Trace }
 
@@ -71,10 +73,7 @@ fn add_lines(edit trace: Trace, take input: io.Reader) {
 
 fn read_trace(path: Path?) -> Trace {
   var trace = Trace.new()
-  {
-    add_lines(edit trace, io.reader_or_stdin(path))
-    trace.finish()
-  } catch e {
+  add_lines(edit trace, io.reader_or_stdin(path)) catch e {
     message = match e {
       BadLine(bad) => "line {bad.line}: {bad.problem.message}"
       io.Error(error) => "{error}"
@@ -180,6 +179,23 @@ fn save_picture(
   io.save(path, draw(checkpoint, chosen, mark, options), durable: false)
 }
 
+// Saves the picture and prints the row. Returns any section on its sites, which follows the table.
+fn show_checkpoint(
+  checkpoint: Checkpoint,
+  sites: Sites,
+  chosen: Scale,
+  mark: Mark?,
+  folder: Path,
+  options: Options,
+) -> Text {
+  proved require chosen.can_show(checkpoint.snapshot)
+
+  save_picture(checkpoint, chosen, mark, folder, options)
+  io.write_stdout(report.row(checkpoint))
+  limit = options.sites else return ""
+  report.sites_section(checkpoint, sites, limit)
+}
+
 // The run's work is done by now, so a failure to look is only reported.
 fn warn_of_old_pictures(next: Path) {
   // A link isn't followed, since it may lead out of the folder that the program is limited to.
@@ -218,6 +234,15 @@ fn show_checkpoints(
   for at, step in trace.steps {
     // This replay follows the one that chose the scale, so it takes the same snapshots.
     invariant identical(replayed(trace, options.placement, at), replay)
+    invariant if replay.is_at_checkpoint {
+      last save_picture(checkpoint: drawn) returned _
+        and identical(snapshot_after(trace, options.placement, at), drawn.snapshot)
+    }
+
+    invariant if replay.is_at_checkpoint {
+      last report.row(printed) returned _
+        and identical(snapshot_after(trace, options.placement, at), printed.snapshot)
+    }
 
     replay.apply(step) catch refusal {
       complain("line {step.line}: {refusal.message()}")
@@ -228,12 +253,15 @@ fn show_checkpoints(
       number += 1
       checkpoint = Checkpoint { number, label, snapshot: replay.snapshot() }
       prove identical(snapshot_at(trace, options.placement, at), checkpoint.snapshot)
-      save_picture(checkpoint, chosen, mark, folder, options)
-      io.write_stdout(report.row(checkpoint))
-      if options.sites is some(limit) {
-        sections.add(report.sites_section(checkpoint, trace.sites, limit))
-      }
+      sections.add(show_checkpoint(checkpoint, trace.sites, chosen, mark, folder, options))
     }
+  }
+
+  if not replay.is_at_checkpoint {
+    number += 1
+    checkpoint = Checkpoint { number, label: "end of trace", snapshot: replay.snapshot() }
+    prove identical(snapshot_at(trace, options.placement, trace.steps.size), checkpoint.snapshot)
+    sections.add(show_checkpoint(checkpoint, trace.sites, chosen, mark, folder, options))
   }
 
   io.write_stdout(sections)

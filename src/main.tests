@@ -310,11 +310,12 @@ test "each checkpoint gets a picture, at the scale that the highest one needs" w
 
     _ = run_command(
       "- -f ppm",
-      input: "alloc 1 32\ncheckpoint\nalloc 2 200\ncheckpoint\nalloc 3 9999",
+      input: "alloc 1 32\ncheckpoint\nalloc 2 200\ncheckpoint\nalloc 3 9999\nfree 3",
     )
     expect drawing("maps/first-fit-0001.ppm") == ["##  ", "    ", "    ", "    "]
     expect drawing("maps/first-fit-0002.ppm") == ["### ", "####", "####", "####"]
-    expect read_file_bytes("maps/first-fit-0003.ppm") is none
+    expect drawing("maps/first-fit-0003.ppm") == drawing("maps/first-fit-0002.ppm")
+    expect read_file_bytes("maps/first-fit-0004.ppm") is none
   })
 }
 
@@ -1027,8 +1028,8 @@ test "marking a site that no checkpoint has stops the run before any output" wit
       input: "alloc 1 16 gone\nalloc 2 16 kept\nfree 1\ncheckpoint\n",
     ) == CommandResult { exit_code: 2, stderr: nothing_to_mark("gone") }
 
-    input =
-      "alloc 1 16 kept\nalloc 1 16 refused\nalloc (nil) 16 failed\ncheckpoint\nalloc 2 16 late\n"
+    input = "alloc 1 16 kept\nalloc 1 16 refused\nalloc (nil) 16 failed\ncheckpoint\n"
+      + "alloc 2 16 late\nfree 2\n"
     for name in ["refused", "failed", "late", "(none)", "Kept", "kep", ""] {
       expect run_command("- --sites 1 --mark '{name}'", input: input)
         == CommandResult { exit_code: 2, stderr: nothing_to_mark(name) }

@@ -29,6 +29,9 @@ pub type Replay {
   starts: Map<Address, Offset> = Map(),  // where each live address's block is
   freed_on: Map<Address, Int> = Map(),   // the last line that freed each address
   allocations: Allocations = 0,
+
+  // There's been a checkpoint, and no block has been allocated or freed since.
+  pub readonly is_at_checkpoint: Bool = false,
 }
   // Each live address has a block of its own.
   claim every _, start in @starts { @heap.at(start) is not none }
@@ -50,7 +53,7 @@ pub type Replay {
 
 pub fn Replay.new(placement: Placement) -> Replay {
   claim every address: Address { not result.is_live(address) }
-  claim result.allocator.placement() == placement
+  claim result.allocator.placement() == placement and not result.is_at_checkpoint
 
   Replay { heap: SimulatedHeap.new(), allocator: Allocator.new(placement) }
 }
@@ -225,8 +228,17 @@ pub fn Replay.snapshot(self) -> Snapshot {
   @heap.snapshot(@allocations)
 }
 
-// A checkpoint changes nothing.
 pub fn Replay.apply(edit self, step: Step) {
+  // A refused line changes nothing, so it never brings about a checkpoint at the end.
+  claim if fails { identical(self, old self) }
+
+  // A checkpoint leaves the heap alone, and any other line that's carried out moves on from it.
+  claim if step.event is :checkpoint(_) {
+    succeeds and identical(self, Replay { ..old self, is_at_checkpoint: true })
+  } else {
+    fails or not @is_at_checkpoint
+  }
+
   match step.event {
     :alloc(address, size, site) => @alloc(address, size, Origin { site, line: step.line })
     :free(address) => @free(address, step.line)
@@ -234,6 +246,8 @@ pub fn Replay.apply(edit self, step: Step) {
       @realloc(call.from, call.to, call.size, Origin { site: call.site, line: step.line })
     :checkpoint(_) => {}
   }
+
+  @is_at_checkpoint = step.event is :checkpoint(_)
 }
 
 // The replay after the trace's first `count` steps.
@@ -242,19 +256,30 @@ pub spec fn replayed(trace: Trace, placement: Placement, count: Int) -> Replay? 
   (try replayed(trace, placement, count - 1)).after(try trace.steps.get(count - 1))
 }
 
-// The snapshot that this step takes, if it's a checkpoint.
+// The snapshot that this step takes, if it's a checkpoint. One past the last step is the end of the
+// trace, which takes one unless the replay is still at a checkpoint.
 pub spec fn snapshot_at(trace: Trace, placement: Placement, at: Int) -> Snapshot? {
+  if at == trace.steps.size {
+    if (try replayed(trace, placement, at)).is_at_checkpoint { return none }
+    return final_snapshot(trace, placement)
+  }
+
   if (try trace.steps.get(at)).event is not :checkpoint(_) { return none }
-  (try replayed(trace, placement, at + 1)).snapshot_now()
+  snapshot_after(trace, placement, at + 1)
 }
 
 pub spec fn is_checkpoint_of(snapshot: Snapshot, trace: Trace, placement: Placement) -> Bool {
-  any at in 0..trace.steps.size { identical(snapshot_at(trace, placement, at), snapshot) }
+  any at in 0..=trace.steps.size { identical(snapshot_at(trace, placement, at), snapshot) }
+}
+
+// The heap after the trace's first `count` steps.
+pub spec fn snapshot_after(trace: Trace, placement: Placement, count: Int) -> Snapshot? {
+  (try replayed(trace, placement, count)).snapshot_now()
 }
 
 // The heap as the trace leaves it.
 pub spec fn final_snapshot(trace: Trace, placement: Placement) -> Snapshot? {
-  (try replayed(trace, placement, trace.steps.size)).snapshot_now()
+  snapshot_after(trace, placement, trace.steps.size)
 }
 
 // Checkpoints are numbered from 1.

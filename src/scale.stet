@@ -34,7 +34,7 @@ pub spec fn Extent.holds(self, snapshot: Snapshot) -> Bool {
 
 // Some checkpoint has a live block from the site.
 pub spec fn is_ever_live(site: Site, trace: Trace, placement: Placement) -> Bool {
-  any at in 0..trace.steps.size {
+  any at in 0..=trace.steps.size {
     snapshot_at(trace, placement, at) is some(snapshot) and snapshot.has_site(site)
   }
 }
@@ -74,6 +74,7 @@ pub fn Extent.of(trace: Trace, placement: Placement, marked: Site?) -> Extent {
     if step.event is :checkpoint(_) { extent.include(replay.snapshot(), marked) }
   }
 
+  if not replay.is_at_checkpoint { extent.include(replay.snapshot(), marked) }
   extent
 }
 

@@ -123,7 +123,6 @@ pub type Trace {
   pub readonly sites: Sites = Sites.new(),
   pub readonly unended: Unended? = none,
   lines: Size = 0,
-  has_checkpoint: Bool = false,
 }
 
 pub fn Trace.new() -> Trace { Trace {} }
@@ -141,7 +140,6 @@ pub fn Trace.add_line(edit self, text: [u8]) {
     :checkpoint(label) => :checkpoint(label)
   }
 
-  if event is :checkpoint(_) { @has_checkpoint = true }
   @steps.push(Step { line: @lines, event })
 }
 
@@ -150,18 +148,9 @@ pub fn Trace.add_unended_line(edit self, text: [u8]) {
   // Whatever is left of the line, it's reported, and costs none of the lines before it.
   claim succeeds and @unended?.line == old @lines + 1
   claim (old @steps).is_prefix_of(@steps)
-  claim if @unended?.is_skipped == true {
-    @steps == old @steps
-      and identical(@sites, old @sites)
-      and @has_checkpoint == old @has_checkpoint
-  }
+  claim if @unended?.is_skipped == true { @steps == old @steps and identical(@sites, old @sites) }
 
   var is_skipped = false
   @add_line(text) catch _ { is_skipped = true }
   @unended = Unended { line: @lines, is_skipped }
-}
-
-// A trace that marks no checkpoint gets one at its end, so that there's something to show.
-pub fn Trace.finish(edit self) {
-  if not @has_checkpoint { @add_line("checkpoint end of trace") }
 }
