@@ -600,24 +600,34 @@ fn random_run(edit rng: random.Rng, placement: Placement) -> Expected {
 
     prefix = "heapmap: line {line}:"
     others = live.filter(each => each.address != from)
+
+    // A line that would both free and allocate also says what became of its other half.
+    (not_made, not_freed) = match (from, to) {
+      (some(freed), some(allocated)) => (
+        ", so the realloc of size {asked} makes no block at 0x{allocated}",
+        ", so the realloc leaves 0x{freed} live",
+      )
+      else => ("", "")
+    }
+
     if from is some(freed) and others.size == live.size {
       expected.messages.push(
         if freed_on.get(freed) is some(earlier) {
-          "{prefix} double free of 0x{freed}, which line {earlier} freed"
+          "{prefix} double free of 0x{freed}, which line {earlier} freed{not_made}"
         } else {
-          "{prefix} free of 0x{freed}, which isn't live"
+          "{prefix} free of 0x{freed}, which isn't live{not_made}"
         }
       )
       continue
     }
 
     if others.first_where(each => each.address == to) is some(holder) {
-      expected.messages.push("{prefix} alloc at 0x{holder.address}, which is still live")
+      expected.messages.push("{prefix} alloc at 0x{holder.address}, which is still live{not_freed}")
       continue
     }
 
     if to is not none and asked == too_large {
-      expected.messages.push("{prefix} no room for {asked} bytes in the address space")
+      expected.messages.push("{prefix} no room for {asked} bytes in the address space{not_freed}")
       continue
     }
 
