@@ -1,11 +1,7 @@
 # Notes
 
 ## Open questions
-- Should half of a bad realloc still happen? The ticket doesn't say what becomes of one whose OLD
-  isn't live, whose NEW is another live block's, or whose SIZE has no room. A bad free and a refused
-  alloc change nothing (rules 4 and 7), so the whole line is refused (rule 14). Written as a free and
-  an alloc, the good half would happen. It shows if a recording starts late: a realloc of a block
-  from before then makes no new block, and the later free or realloc of NEW is reported too.
+None.
 
 ## Rules that must always hold
 1. Every position on the curve has a pixel of its own, and mapping it there and back gives the same
@@ -42,8 +38,8 @@
   its own places.
 - A `(nil)` line is checked like any other, so an alloc or a realloc still needs valid numbers, and
   its site has to be UTF-8. A realloc that failed is skipped even if its OLD isn't live.
-- A refused realloc gets one message, which is the one that its free or its alloc would have got. If
-  both are bad, it's the free's.
+- A refused realloc gets one message. If its free and its alloc are both bad, it's the free's, with
+  the ending that no block is made.
 - The lines after the last checkpoint bring about `end of trace` even if they undo each other, or
   that checkpoint has the same label. Whether there's room depends on the placement, so one placement
   can have that row where another doesn't.

@@ -129,6 +129,18 @@ whose OLD isn't live, whose NEW is another live block's, or whose SIZE has no ro
 nor allocates. The run goes on, and exits with 1. It exits with 2 for a bad option or a trace that it
 can't read, and with 3 if it can't write its output.
 
+A refused realloc's message ends with what became of its other half. If OLD isn't live, the new block
+is lost. Otherwise the old one stays live, and can look like a leak. A realloc with a `(nil)` is just
+an alloc or a free, and gets no such ending.
+
+    heapmap: line 1: free of 0x1, which isn't live, so the realloc of size 4096 makes no block at 0x2
+    heapmap: line 3: alloc at 0x2, which is still live, so the realloc leaves 0x1 live
+
+That costs a recording that starts late. A buffer from before it began is in no figure or picture,
+however much it grows, since each realloc of it is refused in turn. To avoid that, have your recorder
+write a realloc as a free and an alloc. Then only the first free is refused, and the buffer is shown
+from there on.
+
 A process that's killed can leave its trace cut off, and nothing can tell whether the last line is
 whole. So if a trace isn't empty and its last byte isn't a line feed, there's one rule:
 

@@ -245,7 +245,7 @@ fn show_checkpoints(
     }
 
     replay.apply(step) catch refusal {
-      complain("line {step.line}: {refusal.message()}")
+      complain("line {step.line}: {refusal.message(step.event)}")
       exit_code = exit_refused_lines
     }
 

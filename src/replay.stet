@@ -5,7 +5,7 @@ import sorted
 import ./heap { Allocations, Offset, Origin, SimulatedHeap, Snapshot }
 import ./placement { Allocator, Placement, max_slack }
 import ./span { Span }
-import ./trace { Address, Step, Trace }
+import ./trace { Address, Event, Step, Trace }
 
 // Why a line of the trace changed nothing.
 pub type Refusal =
@@ -14,7 +14,17 @@ pub type Refusal =
   | still_live(Address)
   | no_room(size: u64)
 
-pub fn Refusal.message(self) -> Text {
+// A realloc is refused whole, so its message also says what became of its other half.
+pub fn Refusal.message(self, refused: Event) -> Text {
+  :realloc(call) = refused else return @reason()
+  match self {
+    :never_allocated(_) | :already_freed(_, _) =>
+      "{@reason()}, so the realloc of size {call.size} makes no block at 0x{call.to.hex(1)}"
+    :still_live(_) | :no_room(_) => "{@reason()}, so the realloc leaves 0x{call.from.hex(1)} live"
+  }
+}
+
+fn Refusal.reason(self) -> Text {
   match self {
     :never_allocated(address) => "free of 0x{address.hex(1)}, which isn't live"
     :already_freed(address, line) => "double free of 0x{address.hex(1)}, which line {line} freed"
