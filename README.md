@@ -152,9 +152,11 @@ whole. So if a trace isn't empty and its last byte isn't a line feed, there's on
 
 A line that can't be parsed and does end in a line feed stops the run, with exit code 2.
 
-The trace is held in memory. Ten million lines take 20 to 50 seconds, and about 700 MB. Each site's
-name is kept only once, so naming them adds next to nothing. A realloc costs about as much as the free
-and the alloc that it stands for.
+The trace is held in memory, and so is a record of each live block. Ten million lines of the example
+server, which frees most of its blocks, take 20 to 50 seconds and about 700 MB. Ten million allocs of
+24 bytes that all stay live, as in a leak, take 1.8 GB, or 2.3 GB with size classes, `--sites` and
+`--mark`. Each site's name is kept only once, so naming them adds next to nothing. A realloc costs
+about as much as the free and the alloc that it stands for.
 
 ## What's proved
 
