@@ -152,6 +152,14 @@ whole. So if a trace isn't empty and its last byte isn't a line feed, there's on
 
 A line that can't be parsed and does end in a line feed stops the run, with exit code 2.
 
+A trace is one run of one process, and must never be appended to or shared. Otherwise one line can
+swallow another, as when a restarted process appends to its cut-off trace:
+
+    alloc 2 32 paralloc 3 1000000 load
+
+Nothing can tell that from a real name. It's read as one alloc of 32 bytes, with no warning, and the
+million bytes are only part of its site.
+
 The trace is held in memory, and so is a record of each live block. Ten million lines of the example
 server, which frees most of its blocks, take 20 to 50 seconds and about 700 MB. Ten million allocs of
 24 bytes that all stay live, as in a leak, take 1.8 GB, or 2.3 GB with size classes, `--sites` and

@@ -15,6 +15,7 @@ expect parse(concat(["checkpoint ", [0xff]])) fails :bad_label
 // A site is the rest of the line, whatever that looks like.
 expect parse("alloc 1 2 3") == :alloc(1, 2, "3")
 expect parse("\talloc  1 \t1 \t f(int,  é&) # 1 \r") == :alloc(1, 1, "f(int,  é&) # 1")
+expect parse("alloc 2 32 paralloc 3 1000000 load") == :alloc(2, 32, "paralloc 3 1000000 load")
 expect parse("alloc 1 2 (nil)") == :alloc(1, 2, "(nil)")
 expect parse(each("alloc 1 2 (none)", "alloc 1 2 \r")) == parse("alloc 1 2")
 expect parse(concat([each("alloc 1 2 f", "alloc (nil) 2 f"), [0xff]])) fails :bad_site
