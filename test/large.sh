@@ -26,6 +26,11 @@ same "$(awk '/^sites at/ { n++ } n && $1 ~ /^[0-9]/ { sum[n] += $1 + $3 + $4 }
   END { for (i = 1; i <= n; i++) printf "%d\n", sum[i] }' sites)" "$(awk 'NR > 2 { print $2 }' table)"
 grep -q '>Marked site: cache_put<' maps/size-class-0003.svg
 
+# A process that's killed just before its peak's checkpoint is still shown at that peak.
+sed '/^checkpoint peak/,$d' server.trace | "$PROGRAM" - --placement size-class --out killed > killed.table
+same "$(sed 1d killed.table)" "$(sed -n '2,4 { s/peak traffic/end of trace/; p; }' table)"
+grep -q '>Checkpoint 2: end of trace<' killed/size-class-0002.svg
+
 # A site for each of 200,000 blocks. Work that compared each site with every other wouldn't finish.
 awk 'BEGIN { for (n = 1; n <= 200000; n++) print "alloc", n, 16, "site", n }' > sites.trace
 "$PROGRAM" sites.trace --sites 1 --mark 'site 7' --format ppm --side 4096 --out largest > sites
