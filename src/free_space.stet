@@ -134,8 +134,10 @@ pub fn FreeSpace.can_reserve_without(self, span: Span, size: Offset) -> Bool {
       free.is_free(@taken) or (low <= free.start and free.end() <= high)
     }
   } by {
-    // The bytes on either side of the joined stretch are in no gap, so they're taken.
+    // The byte below the joined stretch is in no gap, so it's taken.
     prove low == 0 or is_accounted_for(low - 1, @gaps, @taken)
+
+    // So is the byte above it.
     prove high == capacity or is_accounted_for(high, @gaps, @taken)
   }
 
