@@ -31,7 +31,7 @@ None.
     It's then reported with its line and changes nothing, so a live OLD keeps its block.
 15. The last row and picture always show the heap as the trace leaves it.
 16. A refused or skipped line adds no row, and changes no figure or picture.
-17. Every checkpoint that the trace names keeps its figures, whatever lines come after it.
+17. Every checkpoint that the trace names keeps its figures, whether or not one is added at the end.
 
 ## Other rules
 - A trace's addresses are the recorded process's, and only name blocks. The simulated heap chooses
