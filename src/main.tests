@@ -2,46 +2,16 @@
 import random
 import shlex
 import server/scenarios { CommandResult, read_file, read_file_bytes, run_command, write_file }
+import ./end_to_end/byte_model { Seen, seen_now, site_names }
+import ./end_to_end/helpers {
+  cut_and_skipped, drawing, header, may_be_cut, nothing_to_mark, pinned_by_cache, rows, sample,
+}
 import ./heap { Block, Origin }
 import ./model { Placed, model_place }
-import ./palette { Shade }
 
-const sample = """
-  # Two holes, of 64 and 32 bytes, and then a request that fits either.
-  alloc 0x100 64
-  alloc 0x200 10
-  alloc 0x300 32
-  alloc 0x400 16
-  checkpoint full
-  free 0x100
-  free 0x300
-  alloc 0x500 32
-  checkpoint
-
-  """
-
-const header =
-  "  #         top        live  above live     padding   free runs largest run  checkpoint\n"
-
-fn with_tool(scene: fn()) {
+// Runs the scene on a machine that has the tool, and the sample trace in the file `in`.
+pub fn with_tool(scene: fn()) {
   scenarios.run(main, autostart: false, files: [("in", sample)], scene)
-}
-
-// The table's rows, with single spaces between their columns.
-fn rows(result: CommandResult) -> List<Text> {
-  result.stdout.lines()[2..].map(line => line.words().list().join(" "))
-}
-
-// A saved PPM's rows, with # for a live pixel, . for a gap, and a space above the top.
-fn drawing(path: Str) -> List<Text> {
-  bytes = read_file_bytes(path) else panic("{path} wasn't saved")
-  side = bytes.words().get(1)?.to_int() else panic("{path} has no width")
-  marks = bytes["P6\n{side} {side}\n255\n".size..].chunks(3).map(color => {
-    brightness = color.sum(channel => Int(channel))
-    if brightness > 200 { "#" } else if brightness > 50 { "." } else { " " }
-  })
-
-  marks.chunks(side).map(row => row.join(""))
 }
 
 test "each checkpoint gets a row of figures" with scenarios {
@@ -193,12 +163,6 @@ test "a trace that can't be read stops the run before any output" with scenarios
     expect run_command("in -p worst-fit").exit_code == 2
   })
 }
-
-fn may_be_cut(line: Int) -> Text {
-  "heapmap: line {line}: no newline at the end, so it may be cut off\n"
-}
-
-fn cut_and_skipped(line: Int) -> Text { "heapmap: line {line}: cut off, and skipped\n" }
 
 test "a last line that's cut off and can't be parsed is skipped" with scenarios {
   with_tool(() => {
@@ -434,120 +398,6 @@ test "the pictures are SVG unless PPM is asked for, and a label can't add markup
     expect page.contains(">Checkpoint 1: &lt;script&gt;&amp;<")
     expect page.contains(">first-fit, 16 by 16 pixels of 16 bytes<")
   })
-}
-
-// In the model, a block's site is its place in this list.
-const site_names: List<Text> = ["(none)", "b", "a", "B", "a  b", "é"]
-
-// The heap at a checkpoint, with the age and the site of each byte's block, or none for a free
-// byte.
-data Seen { label: Text, ages: List<Int?>, sites: List<Int?>, blocks: List<Block>, live: Int }
-
-fn seen_now(label: Str, live: [Placed], allocations: Int) -> Seen {
-  var ages = List<Int?>(), sites = List<Int?>()
-  blocks = live.map(each => each.block).sorted_by(block => block.start)
-  for block in blocks {
-    ages.grow_to(block.start, none)
-    ages.grow_by(block.size, allocations - block.born)
-    sites.grow_to(block.start, none)
-    sites.grow_by(block.size, Int(block.origin.site))
-  }
-
-  Seen { label, ages, sites, blocks, live: live.sum(each => each.block.asked) }
-}
-
-fn Seen.row(self, number: Int) -> Text {
-  runs = @ages.chunks_by(age => age is none).filter(run => run[0] is none).map(run => run.size)
-  (top, padding) = (@ages.size, @ages.count(age => age is not none) - @live)
-  "{number} {top} {@live} {top - @live} {padding} {runs.size} {runs.max() else 0} {@label}".trim_end()
-}
-
-fn Seen.free_bytes_below(self, block: Block) -> Int {
-  var count = 0
-  while count < block.start and @sites[block.start - count - 1] is none { count += 1 }
-  count
-}
-
-// The figures of a row that stands for these sites.
-fn Seen.share(self, sites: [Int]) -> [Int; 6] {
-  blocks = @blocks.filter(block => sites.has(block.origin.site))
-  runs = blocks.map(block => @free_bytes_below(block))
-  worst = runs.find(runs.max() else 0) else panic("a row has a block")
-  own_pages = @sites.chunks(4096).list().count(page => {
-    page.any(byte => byte is not none) and page.all(byte => sites.has(byte else return true))
-  })
-
-  live = blocks.sum(block => block.asked)
-  padding = blocks.sum(block => block.size) - live
-  [runs.sum(), 4096 * own_pages, live, padding, blocks.size, blocks[worst].origin.line]
-}
-
-fn Seen.section(self, number: Int, limit: Int) -> Text {
-  ranked = Set.of(@blocks.map(block => Int(block.origin.site))).keys().sorted_by(site => {
-    [pins, _, live, _, _, _] = @share([site])
-    (-pins, -live, copy site_names[site].bytes)
-  })
-
-  var listed = ranked.first_items(limit).map(site => (@share([site]), copy site_names[site]))
-  if ranked.size > limit {
-    listed.push((@share(ranked[limit..]), "({ranked.size - limit} more)"))
-  }
-
-  var section =
-    "\nsites at checkpoint {number}{if @label.is_empty() { "" } else { ": " }}{@label}\n"
-      + "       pins   own pages        live     padding      blocks  worst line  site\n"
-  for (numbers, name) in listed {
-    section.add("{numbers.map(figure => "{figure}".pad_start(11)).join(" ")}  {name}\n")
-  }
-
-  section
-}
-
-// The curve as it's usually published, from the smallest squares up.
-fn textbook_pixel(side: Int, position: Int) -> (Int, Int) {
-  var x = 0, y = 0, rest = position, size = 1
-  while size < side {
-    right = rest / 2 % 2
-    down = (rest + right) % 2
-    if down == 0 {
-      (x, y) = if right == 1 { (size - 1 - y, size - 1 - x) } else { (y, x) }
-    }
-
-    (x, y, rest, size) = (x + size * right, y + size * down, rest / 4, size * 2)
-  }
-
-  (x, y)
-}
-
-fn Seen.picture(
-  self,
-  side: Int,
-  bytes_per_pixel: Int,
-  max_age: Int,
-  marked: Int? = none,
-) -> List<u8> {
-  var shades = List.filled(side * side, Shade.above_top)
-  for position, bytes in @ages.chunks(bytes_per_pixel) {
-    (x, y) = textbook_pixel(side, position)
-    ages = bytes.filter_map(age => age)
-    var colored = List<Int>()
-    for at, byte in bytes {
-      is_colored = marked is none or @sites[position * bytes_per_pixel + at] == marked
-      if is_colored and byte is some(age) { colored.push(age) }
-    }
-
-    shades[y * side + x] = if colored.max() is some(oldest) {
-      var step = 0
-      while oldest > 0 and (step + 1) * (step + 1) * max_age <= 63 * 63 * oldest { step += 1 }
-      :live(step, if marked is none { 3 * ages.size / bytes_per_pixel } else { 3 })
-    } else if ages.is_empty() {
-      :gap
-    } else {
-      :other_site
-    }
-  }
-
-  concat(["P6\n{side} {side}\n255\n", shades.flat_map(shade => copy shade.bytes()[..])])
 }
 
 // A random trace, and what the model makes of it.
@@ -818,19 +668,6 @@ test "null lines change no figure and no picture, wherever they are" (
   })
 }
 
-const pinned_by_cache = """
-  alloc 1 100 main
-  alloc 2 10000 read_request
-  alloc 3 24 cache_put
-  alloc 4 20000 read_request
-  alloc 5 24 cache_put
-  checkpoint busy
-  free 2
-  free 4
-  checkpoint
-
-  """
-
 test "each checkpoint's sites are listed after the table, and only if they're asked for"
     with scenarios {
   with_tool(() => {
@@ -1025,10 +862,6 @@ test "an SVG names the marked site, whatever characters it has" with scenarios {
     page = read_file("maps/first-fit-0001.svg") else panic("it wasn't saved")
     expect page.contains(">Marked site: {written}<") and page.contains("<path stroke='#585858'")
   })
-}
-
-fn nothing_to_mark(name: Str) -> Text {
-  "heapmap: no checkpoint has a live block from the site \"{name}\"\n"
 }
 
 test "marking a site that no checkpoint has stops the run before any output" with scenarios {
