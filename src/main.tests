@@ -2,12 +2,11 @@
 import random
 import shlex
 import server/scenarios { CommandResult, read_file, read_file_bytes, run_command, write_file }
-import ./end_to_end/byte_model { Seen, seen_now, site_names }
+import ./end_to_end/byte_model { site_names }
 import ./end_to_end/helpers {
   cut_and_skipped, drawing, header, may_be_cut, nothing_to_mark, pinned_by_cache, rows, sample,
 }
-import ./heap { Block, Origin }
-import ./model { Placed, model_place }
+import ./end_to_end/random_trace { pointer, random_run }
 
 // Runs the scene on a machine that has the tool, and the sample trace in the file `in`.
 pub fn with_tool(scene: fn()) {
@@ -397,190 +396,6 @@ test "the pictures are SVG unless PPM is asked for, and a label can't add markup
     page = read_file("maps/first-fit-0001.svg") else panic("it wasn't saved")
     expect page.contains(">Checkpoint 1: &lt;script&gt;&amp;<")
     expect page.contains(">first-fit, 16 by 16 pixels of 16 bytes<")
-  })
-}
-
-// A random trace, and what the model makes of it.
-data Expected { lines: List<Text> = [], messages: List<Text> = [], checkpoints: List<Seen> = [] }
-
-// How a trace ends: with a line feed, without one, or with the start of one more line.
-type Ending = whole | no_newline | cut_off
-
-// A null pointer is none.
-fn pointer(address: u64?) -> Text {
-  if address is some(number) { "{number}" } else { "(nil)" }
-}
-
-// No heap has room for this many bytes.
-const too_large = 1 << 61
-
-fn random_run(edit rng: random.Rng, placement: Placement) -> Expected {
-  var expected = Expected {}, live = List<Placed>(), freed_on = Map<u64, Int>(), born = 0
-  largest = [40, 300, 5000][rng.below(3)]
-  var last_change = 0
-
-  // The last checkpoint is on line 60. A short tail is often all skipped or refused.
-  for line in 1..=60 + [0, 1, 2, 3, 19][rng.below(5)] {
-    address = u64(rng.below(10))
-    var asked = if rng.below(15) == 0 { too_large } else { rng.below(largest) }
-    site = rng.below(site_names.size)
-    name = if site == 0 and rng.below(2) == 0 { "" } else { site_names[site][..] }
-
-    // What the line would free, and what it would then allocate.
-    var from: u64? = none, to: u64? = none
-    kind = rng.below(14)
-    if line % 20 == 0 {
-      expected.lines.push("checkpoint")
-      expected.checkpoints.push(seen_now("", live, born))
-    } else if kind == 0 {
-      expected.lines.push(["", "# a comment", "free (nil)", "alloc (nil) 64 a"][rng.below(4)])
-    } else if kind <= 4 {
-      from = address
-      expected.lines.push("free {address}")
-    } else if kind <= 9 {
-      to = address
-      expected.lines.push("alloc {address} {asked} {name}".trim_end())
-    } else {
-      if rng.below(5) > 0 { from = address }
-      if rng.below(5) > 0 { to = [address, u64(rng.below(10))][rng.below(2)] }
-      if rng.below(3) == 0 { asked = 0 }
-      expected.lines.push("realloc {pointer(from)} {pointer(to)} {asked} {name}".trim_end())
-      if to is none and asked > 0 { continue }
-    }
-
-    prefix = "heapmap: line {line}:"
-    others = live.filter(each => each.address != from)
-
-    // A line that would both free and allocate also says what became of its other half.
-    (not_made, not_freed) = match (from, to) {
-      (some(freed), some(allocated)) => (
-        ", so the realloc of size {asked} makes no block at 0x{allocated}",
-        ", so the realloc leaves 0x{freed} live",
-      )
-      else => ("", "")
-    }
-
-    if from is some(freed) and others.size == live.size {
-      expected.messages.push(
-        if freed_on.get(freed) is some(earlier) {
-          "{prefix} double free of 0x{freed}, which line {earlier} freed{not_made}"
-        } else {
-          "{prefix} free of 0x{freed}, which isn't live{not_made}"
-        }
-      )
-      continue
-    }
-
-    if others.first_where(each => each.address == to) is some(holder) {
-      expected.messages.push("{prefix} alloc at 0x{holder.address}, which is still live{not_freed}")
-      continue
-    }
-
-    if to is not none and asked == too_large {
-      expected.messages.push("{prefix} no room for {asked} bytes in the address space{not_freed}")
-      continue
-    }
-
-    if from is not none or to is not none { last_change = line }
-    live = others
-    if from is some(freed) { freed_on[freed] = line }
-    if to is some(allocated) {
-      born += 1
-      (start, size, slab) = model_place(placement, live, asked)
-      live.push(Placed {
-        address: allocated,
-        block: Block { start, size, asked, born, origin: Origin { site, line } },
-        slab,
-      })
-    }
-  }
-
-  if last_change > 60 {
-    expected.checkpoints.push(seen_now("end of trace", live, born))
-  }
-
-  expected
-}
-
-test "the figures, messages and pictures are those found a byte at a time" (
-  placement: Placement,
-  ending: Ending,
-  seed: u64,
-) with scenarios {
-  var rng = random.new(seed)
-  expected = random_run(edit rng, placement)
-  top = expected.checkpoints.map(seen => seen.ages.size).max() else 0
-  max_age = expected.checkpoints.flat_map(seen => seen.ages.filter_map(age => age)).max() else 0
-  side = 1 << rng.below(6)
-  bytes_per_pixel = max(top.ceil_div(side * side), 1) + rng.below(3)
-  (tail, warning) = match ending {
-    :whole => ("\n", "")
-    :no_newline if expected.lines.last() == "" => ("", "")
-    :no_newline => ("", may_be_cut(expected.lines.size))
-    :cut_off => ("\nalloc 1", cut_and_skipped(expected.lines.size + 1))
-  }
-
-  with_tool(() => {
-    result = run_command(
-      "- -p {placement.title} -f ppm --side {side} --bytes-per-pixel {bytes_per_pixel}",
-      input: expected.lines.join("\n") + tail,
-    )
-    expect result.stderr == warning + expected.messages.map(message => "{message}\n").join("")
-    expect result.exit_code
-      == if expected.messages.is_empty() and ending is not :cut_off { 0 } else { 1 }
-    expect rows(result).size == expected.checkpoints.size
-    expect read_file_bytes("maps/{placement.title}-000{rows(result).size + 1}.ppm") is none
-    for at, seen in expected.checkpoints {
-      expect rows(result)[at] == seen.row(at + 1)
-      expect read_file_bytes("maps/{placement.title}-000{at + 1}.ppm")
-        == seen.picture(side, bytes_per_pixel, max_age)
-    }
-  })
-}
-
-test "the sites' sections are those found a byte at a time" (placement: Placement, seed: u64)
-    with scenarios {
-  var rng = random.new(seed)
-  expected = random_run(edit rng, placement)
-  limit = 1 + rng.below(site_names.size)
-  with_tool(() => {
-    command = "- -p {placement.title} -f ppm --side 1"
-    input = expected.lines.join("\n") + "\n"
-    without = run_command(command, input: input)
-    var stdout = copy without.stdout
-    for at, seen in expected.checkpoints { stdout.add(seen.section(at + 1, limit)) }
-    expect run_command("{command} --sites {limit}", input: input)
-      == CommandResult { ..without, stdout }
-  })
-}
-
-test "marked pictures are those found a byte at a time, and nothing printed changes" (
-  placement: Placement,
-  seed: u64,
-) with scenarios {
-  var rng = random.new(seed)
-  expected = random_run(edit rng, placement)
-  top = expected.checkpoints.map(seen => seen.ages.size).max() else 0
-  max_age = expected.checkpoints.flat_map(seen => seen.ages.filter_map(age => age)).max() else 0
-  side = 1 << rng.below(6)
-  bytes_per_pixel = max(top.ceil_div(side * side), 1) + rng.below(3)
-  site = rng.below(site_names.size)
-
-  with_tool(() => {
-    command =
-      "- -p {placement.title} -f ppm --side {side} --bytes-per-pixel {bytes_per_pixel} --sites 2"
-    input = expected.lines.join("\n") + "\n"
-    result = run_command("{command} --mark '{site_names[site]}'", input: input)
-    if not expected.checkpoints.any(seen => seen.sites.has(site)) {
-      expect result == CommandResult { exit_code: 2, stderr: nothing_to_mark(site_names[site]) }
-      return
-    }
-
-    expect result == run_command("{command} -o unmarked", input: input)
-    for at, seen in expected.checkpoints {
-      expect read_file_bytes("maps/{placement.title}-000{at + 1}.ppm")
-        == seen.picture(side, bytes_per_pixel, max_age, site)
-    }
   })
 }
 
