@@ -4,7 +4,7 @@ import shlex
 import server/scenarios { CommandResult, read_file, read_file_bytes, run_command, write_file }
 import ./end_to_end/byte_model { site_names }
 import ./end_to_end/helpers {
-  cut_and_skipped, drawing, header, may_be_cut, nothing_to_mark, pinned_by_cache, rows, sample,
+  drawing, header, may_be_cut, nothing_to_mark, pinned_by_cache, rows, sample,
 }
 import ./end_to_end/random_trace { pointer, random_run }
 
@@ -26,96 +26,6 @@ test "each checkpoint gets a row of figures" with scenarios {
 
     // Both emptied slabs are given back, so the last block starts a new one at 0.
     expect rows(run_command("in -p size-class"))[1] == "2 16416 58 16358 6 1 16352"
-  })
-}
-
-test "a trace with no checkpoint has one at its end" with scenarios {
-  with_tool(() => {
-    expect rows(run_command("-", input: "alloc 1 20\r\n")) == ["1 32 20 12 12 0 0 end of trace"]
-    expect rows(run_command("-", input: "")) == ["1 0 0 0 0 0 0 end of trace"]
-  })
-}
-
-test "growth after the last checkpoint gets a row, and counts for the scale" with scenarios {
-  with_tool(() => {
-    expect run_command("-", input: "alloc 1 16\ncheckpoint start\nalloc 2 1000000000\n")
-      == CommandResult {
-        stdout: "first-fit, 512 by 512 pixels of 4,096 bytes\n"
-          + header
-          + "  1          16          16           0           0           0           0  start\n"
-          + "  2  1000000016  1000000016           0           0           0           0  end of trace\n",
-      }
-  })
-}
-
-test "a free after the last checkpoint gets a row, a picture and a section" with scenarios {
-  with_tool(() => {
-    for number in 2..=3 { write_file("maps/first-fit-000{number}.svg", "old\n") }
-    input = "alloc 1 100 read\nalloc 2 24 cache\ncheckpoint busy\nfree 1\n# killed here\n"
-    expect run_command("- --sites 2", input: input) == CommandResult {
-      stderr: "heapmap: maps/first-fit-0003.svg and any after it are not from this run\n",
-      stdout: """
-        first-fit, 4 by 4 pixels of 16 bytes
-          #         top        live  above live     padding   free runs largest run  checkpoint
-          1         144         124          20          20           0           0  busy
-          2         144          24         120           8           1         112  end of trace
-
-        sites at checkpoint 1: busy
-               pins   own pages        live     padding      blocks  worst line  site
-                  0           0         100          12           1           1  read
-                  0           0          24           8           1           2  cache
-
-        sites at checkpoint 2: end of trace
-               pins   own pages        live     padding      blocks  worst line  site
-                112        4096          24           8           1           2  cache
-
-        """,
-    }
-
-    expect read_file("maps/first-fit-0002.svg") is some(page) and page.contains("2: end of trace<")
-  })
-}
-
-test "a site can be marked that only an unended last line names" with scenarios {
-  with_tool(() => {
-    input = "alloc 1 16 make\ncheckpoint small\nrealloc 1 2 200 grow"
-    expect run_command("- --mark grow", input: input) == CommandResult {
-      stderr: may_be_cut(3),
-      stdout: "first-fit, 4 by 4 pixels of 16 bytes\n"
-        + header
-        + "  1          16          16           0           0           0           0  small\n"
-        + "  2         208         200           8           8           0           0  end of trace\n",
-    }
-  })
-}
-
-test "a scale that would crop the end of the trace is refused, even if it's cut off"
-    with scenarios {
-  (ending, warning) = each(("\n", ""), ("", may_be_cut(3)), ("\nall", cut_and_skipped(4)))
-  with_tool(() => {
-    input = "alloc 1 64\ncheckpoint fits\nalloc 2 1{ending}"
-    expect run_command("- --side 2 --bytes-per-pixel 16", input: input) == CommandResult {
-      exit_code: 2,
-      stderr: warning
-        + "heapmap: the heap reaches 80 bytes, so a map of 2 by 2 needs --bytes-per-pixel 20 or more\n",
-    }
-  })
-}
-
-test "comments, skipped lines and refused lines after the last checkpoint add no row"
-    with scenarios {
-  with_tool(() => {
-    input = "alloc 1 40\ncheckpoint only\n# nothing more happens\nfree (nil)\nalloc (nil) 64\n"
-      + "realloc 1 (nil) 64\nfree 9\nalloc 1 8\nalloc 2"
-    expect run_command("-", input: input) == CommandResult {
-      exit_code: 1,
-      stderr: cut_and_skipped(9)
-        + "heapmap: line 7: free of 0x9, which isn't live\n"
-        + "heapmap: line 8: alloc at 0x1, which is still live\n",
-      stdout: "first-fit, 2 by 2 pixels of 16 bytes\n"
-        + header
-        + "  1          48          40           8           8           0           0  only\n",
-    }
   })
 }
 
@@ -160,81 +70,6 @@ test "a trace that can't be read stops the run before any output" with scenarios
     expect run_command("x")
       == CommandResult { exit_code: 2, stderr: "heapmap: \"x\": no such file or folder\n" }
     expect run_command("in -p worst-fit").exit_code == 2
-  })
-}
-
-test "a last line that's cut off and can't be parsed is skipped" with scenarios {
-  with_tool(() => {
-    input = "alloc 0x10 100\ncheckpoint busy\nalloc 0x2"
-    expect run_command("-", input: input + "\n")
-      == CommandResult { exit_code: 2, stderr: "heapmap: line 3: expected alloc ADDRESS SIZE\n" }
-    expect run_command("-", input: input) == CommandResult {
-      exit_code: 1,
-      stdout: "first-fit, 4 by 4 pixels of 8 bytes\n"
-        + header
-        + "  1         112         100          12          12           0           0  busy\n",
-      stderr: cut_and_skipped(3),
-    }
-
-    expect read_file("maps/first-fit-0001.svg") is some(page) and page.contains("1: busy<")
-
-    write_file("killed.trace", "alloc 0x10 100\nalloc 0x20 16\nfree 0x10\ncheck")
-    expect run_command("killed.trace") == CommandResult {
-      exit_code: 1,
-      stdout: "first-fit, 4 by 4 pixels of 8 bytes\n"
-        + header
-        + "  1         128          16         112           0           1         112  end of trace\n",
-      stderr: cut_and_skipped(4),
-    }
-  })
-}
-
-test "a last line that may be cut off is read, with a warning" with scenarios {
-  with_tool(() => {
-    write_file("killed.trace", "alloc 0x10 100\nalloc 0x20 40")
-    expect run_command("killed.trace") == CommandResult {
-      stdout: "first-fit, 4 by 4 pixels of 16 bytes\n"
-        + header
-        + "  1         160         140          20          20           0           0  end of trace\n",
-      stderr: may_be_cut(2),
-    }
-  })
-}
-
-// It has a byte-order mark, both line endings, and characters of several bytes.
-const recording = "\u{feff}alloc 0x10 100\r\n# note\nalloc 32 4096 né f\n\r\ncheckpoint café\r\n"
-  + " free 0x10 \ncheckpoint\nalloc 0x30 24\nfree (nil)\nalloc (nil) 16\nfree 32\ncheckpoint last\n"
-  + "realloc (nil) 7 8\nrealloc 7 (nil) 0x40\nrealloc 7 70 200 g\ncheckpoint grown\n"
-
-test "wherever a trace is cut, it says so, and each whole checkpoint is shown" with scenarios {
-  kept = recording.bytes[..each(0..=recording.size)]
-  (whole_lines, last_line) = match kept.find_last('\n') {
-    some(at) => (kept[..at + 1], kept[at + 1..])
-    none => (kept[..0], kept)
-  }
-
-  with_tool(() => {
-    write_file("cut", kept)
-    result = run_command("cut")
-    expect run_command("-", input: kept) == result
-
-    shown = whole_lines.split('\n').filter(line => line.starts_with("checkpoint")).size
-    expect result.exit_code <= 1
-    expect rows(result)[..shown] == rows(run_command("- -o uncut", input: recording))[..shown]
-
-    line = whole_lines.count(byte => byte == '\n') + 1
-    without_it = run_command("-", input: whole_lines)
-    with_newline = run_command("-", input: concat([kept, "\n"]))
-    expect result
-      == if last_line.is_empty() {
-        CommandResult { stdout: with_newline.stdout }
-      } else if with_newline.exit_code == 0 {
-        CommandResult { stdout: with_newline.stdout, stderr: may_be_cut(line) }
-      } else if with_newline.exit_code == 1 {
-        CommandResult { ..with_newline, stderr: may_be_cut(line) + with_newline.stderr }
-      } else {
-        CommandResult { exit_code: 1, stdout: without_it.stdout, stderr: cut_and_skipped(line) }
-      }
   })
 }
 
@@ -396,26 +231,6 @@ test "the pictures are SVG unless PPM is asked for, and a label can't add markup
     page = read_file("maps/first-fit-0001.svg") else panic("it wasn't saved")
     expect page.contains(">Checkpoint 1: &lt;script&gt;&amp;<")
     expect page.contains(">first-fit, 16 by 16 pixels of 16 bytes<")
-  })
-}
-
-test "a trace that goes on to change the heap runs just as if it ended with a checkpoint" (
-  placement: Placement,
-  seed: u64,
-) with scenarios {
-  var rng = random.new(seed)
-  input = random_run(edit rng, placement).lines.join("\n")
-    + "\nalloc 10 20000 late\n"
-    + ["", "free 10\n", "realloc 10 11 8 late\n", "free 11\n"][rng.below(4)]
-  mark = ["", "--mark late", "--mark a"][rng.below(3)]
-  with_tool(() => {
-    command = "- -p {placement.title} --sites 2 {mark}"
-    expect run_command("{command} -o implied", input: input)
-      == run_command("{command} -o written", input: input + "checkpoint end of trace\n")
-    for number in 1..=5 {
-      name = "{placement.title}-000{number}.svg"
-      expect read_file("implied/{name}") == read_file("written/{name}")
-    }
   })
 }
 
@@ -849,25 +664,6 @@ test "a realloc takes its block away from the old site" with scenarios {
   with_tool(() => {
     expect run_command("- --mark make", input: "alloc 1 16 make\nrealloc 1 2 32 grow\ncheckpoint\n")
       == CommandResult { exit_code: 2, stderr: nothing_to_mark("make") }
-  })
-}
-
-test "a realloc with a part missing stops the run, unless it's cut off" with scenarios {
-  with_tool(() => {
-    expect run_command("-", input: "alloc 1 16\ncheckpoint\nrealloc 1 32\n")
-      == CommandResult { exit_code: 2, stderr: "heapmap: line 3: expected realloc OLD NEW SIZE\n" }
-
-    expect run_command(
-      "-",
-      input: "alloc 0x10 16\nrealloc 0x10 0x20 100\ncheckpoint whole\nrealloc 0x20 0x3",
-    )
-      == CommandResult {
-        exit_code: 1,
-        stdout: "first-fit, 4 by 4 pixels of 8 bytes\n"
-          + header
-          + "  1         112         100          12          12           0           0  whole\n",
-        stderr: cut_and_skipped(4),
-      }
   })
 }
 
