@@ -43,7 +43,7 @@ Options is cli.Cli {
   mark as "--mark SITE"
 }
 
-type Format = svg | ppm
+internal type Format = svg | ppm
 type Side = Int where order_of(it) is not none, "must be a power of two from 1 to 4096"
 
 fn order_of(side: Int) -> Order? {

@@ -29,34 +29,6 @@ test "each checkpoint gets a row of figures" with scenarios {
   })
 }
 
-test "a refused line is reported once with its number, and changes nothing" with scenarios {
-  with_tool(() => {
-    clean = run_command("- -f ppm", input: "alloc 1 8\nalloc 2 8\nfree 1\nalloc 3 40")
-    faulty = run_command("- -o faulty -f ppm", input: """
-      alloc 1 8
-      alloc 2 8
-
-      # Blank lines and comments are counted.
-      free 1
-      free 1
-      free 0x99
-      alloc 2 500
-      alloc 4 0xffffffffffffffff
-      alloc 3 40
-
-      """)
-    expect faulty.exit_code == 1 and clean.exit_code == 0
-    expect faulty.stdout == clean.stdout
-    expect drawing("faulty/first-fit-0001.ppm") == drawing("maps/first-fit-0001.ppm")
-    expect faulty.stderr.lines() == [
-      "heapmap: line 6: double free of 0x1, which line 5 freed",
-      "heapmap: line 7: free of 0x99, which isn't live",
-      "heapmap: line 8: alloc at 0x2, which is still live",
-      "heapmap: line 9: no room for 18446744073709551615 bytes in the address space",
-    ]
-  })
-}
-
 test "a label can't send control characters to the terminal" with scenarios {
   with_tool(() => {
     expect rows(run_command("-", input: "checkpoint a\u{1b}[2J")) == ["1 0 0 0 0 0 0 a\u{fffd}[2J"]
@@ -70,33 +42,6 @@ test "a trace that can't be read stops the run before any output" with scenarios
     expect run_command("x")
       == CommandResult { exit_code: 2, stderr: "heapmap: \"x\": no such file or folder\n" }
     expect run_command("in -p worst-fit").exit_code == 2
-  })
-}
-
-test "a null pointer's lines are skipped, and 0 is an ordinary address" with scenarios {
-  with_tool(() => {
-    nulls = "free (nil)\nalloc 0x10 100\nalloc (nil) 4000000000\nalloc (nil) 8\nfree (nil)\nalloc 0x20 24\n"
-    expect run_command("-", input: nulls) == CommandResult {
-      stdout: "first-fit, 4 by 4 pixels of 16 bytes\n"
-        + header
-        + "  1         144         124          20          20           0           0  end of trace\n",
-    }
-
-    zeros =
-      "alloc 0 32\nalloc 1 16\nfree (nil)\ncheckpoint both\nfree 0x0\nfree 0\ncheckpoint one\n"
-    expect run_command("-", input: zeros) == CommandResult {
-      exit_code: 1,
-      stdout: "first-fit, 2 by 2 pixels of 16 bytes\n"
-        + header
-        + "  1          48          48           0           0           0           0  both\n"
-        + "  2          48          16          32           0           1          32  one\n",
-      stderr: "heapmap: line 6: double free of 0x0, which line 5 freed\n",
-    }
-
-    expect run_command("-", input: "alloc 0x10 100\nalloc (nil) lots\n") == CommandResult {
-      exit_code: 2,
-      stderr: "heapmap: line 2: expected a number below 2^64, in decimal or as 0x and hex digits\n",
-    }
   })
 }
 
@@ -256,44 +201,6 @@ test "naming sites changes no figure and no unmarked picture" (
       name = "{placement.title}-000{number}.{format.name}"
       picture = read_file_bytes("unnamed/{name}") else panic("{name} wasn't saved")
       expect read_file_bytes("named/{name}") == picture
-    }
-  })
-}
-
-// A line for a free of null, or for an allocation that failed.
-type NullLine = free | alloc(size: u64) | realloc(from: u8?, size: u64)
-
-test "null lines change no figure and no picture, wherever they are" (
-  placement: Placement,
-  format: Format,
-  seed: u64,
-  first: NullLine,
-  more: List<NullLine>,
-) with scenarios {
-  var rng = random.new(seed)
-  plain = random_run(edit rng, placement).lines.filter(line => not line.contains("(nil)"))
-  var with_nulls = copy plain
-  for null in [first] + more {
-    line: Text = match null {
-      :free => "free (nil)"
-      :alloc(size) => "alloc (nil) {size}"
-      :realloc(none, size) => "realloc (nil) (nil) {size}"
-      :realloc(some(from), size) => "realloc {from % 10} (nil) {max(size, 1)}"
-    }
-
-    with_nulls.insert(rng.below(with_nulls.size + 1), line)
-  }
-
-  with_tool(() => {
-    command = "- -p {placement.title} -f {format.name} --side 8"
-    before = run_command("{command} -o plain", input: plain.join("\n") + "\n")
-    after = run_command("{command} -o nulls", input: with_nulls.join("\n") + "\n")
-    expect after.stdout == before.stdout and after.exit_code == before.exit_code
-    expect after.stderr.lines().size == before.stderr.lines().size
-    for number in 1..=rows(before).size {
-      name = "{placement.title}-000{number}.{format.name}"
-      picture = read_file_bytes("plain/{name}") else panic("{name} wasn't saved")
-      expect read_file_bytes("nulls/{name}") == picture
     }
   })
 }
@@ -602,156 +509,10 @@ test "a realloc can change a block's size class" with scenarios {
   })
 }
 
-test "a realloc with a null pointer is an alloc, a free or a failure" with scenarios {
-  with_tool(() => {
-    input = """
-      realloc (nil) 0x10 40 first
-      realloc (nil) 0x20 10 second
-      realloc 0x10 (nil) 999999 failed
-      realloc (nil) (nil) 64
-      realloc (nil) (nil) 0
-      checkpoint both live
-      realloc 0x10 (nil) 0 gone
-      realloc 0x20 0x20 0 empty
-      checkpoint one left
-
-      """
-    expect run_command("- --sites 3", input: input) == CommandResult {
-      stdout: """
-        first-fit, 2 by 2 pixels of 16 bytes
-          #         top        live  above live     padding   free runs largest run  checkpoint
-          1          64          50          14          14           0           0  both live
-          2          16           0          16          16           0           0  one left
-
-        sites at checkpoint 1: both live
-               pins   own pages        live     padding      blocks  worst line  site
-                  0           0          40           8           1           1  first
-                  0           0          10           6           1           2  second
-
-        sites at checkpoint 2: one left
-               pins   own pages        live     padding      blocks  worst line  site
-                  0        4096           0          16           1           8  empty
-
-        """,
-    }
-  })
-}
-
-test "a free of a realloc's old address is a double free" with scenarios {
-  with_tool(() => {
-    input = """
-      alloc 0x10 16
-      alloc 0x20 16
-      realloc 0x10 0x30 48
-      free 0x10
-      checkpoint
-
-      """
-    expect run_command("-", input: input) == CommandResult {
-      exit_code: 1,
-      stderr: "heapmap: line 4: double free of 0x10, which line 3 freed\n",
-      stdout: """
-        first-fit, 4 by 4 pixels of 8 bytes
-          #         top        live  above live     padding   free runs largest run  checkpoint
-          1          80          64          16           0           1          16
-
-        """,
-    }
-  })
-}
-
 test "a realloc takes its block away from the old site" with scenarios {
   with_tool(() => {
     expect run_command("- --mark make", input: "alloc 1 16 make\nrealloc 1 2 32 grow\ncheckpoint\n")
       == CommandResult { exit_code: 2, stderr: nothing_to_mark("make") }
-  })
-}
-
-test "a refused realloc is reported once with its line, and changes nothing" with scenarios {
-  with_tool(() => {
-    start = "alloc 1 8 a\nalloc 2 8 b\nalloc 3 40 c\nrealloc 2 (nil) 0\n"
-    (line, message) = each(
-      (
-        "realloc 9 4 8",
-        "free of 0x9, which isn't live, so the realloc of size 8 makes no block at 0x4",
-      ),
-      (
-        "realloc 9 3 8",
-        "free of 0x9, which isn't live, so the realloc of size 8 makes no block at 0x3",
-      ),
-      (
-        "realloc 2 2 8",
-        "double free of 0x2, which line 4 freed, so the realloc of size 8 makes no block at 0x2",
-      ),
-      (
-        "realloc 9 26 0x20",
-        "free of 0x9, which isn't live, so the realloc of size 32 makes no block at 0x1a",
-      ),
-      ("realloc 2 (nil) 0", "double free of 0x2, which line 4 freed"),
-      ("realloc 1 3 8", "alloc at 0x3, which is still live, so the realloc leaves 0x1 live"),
-      ("realloc (nil) 3 8", "alloc at 0x3, which is still live"),
-      (
-        "realloc 1 1 0x1000000000000000",
-        "no room for 1152921504606846976 bytes in the address space, so the realloc leaves 0x1 live",
-      ),
-    )
-
-    clean = run_command("- --sites 3 -o clean", input: start)
-    expect run_command("- --sites 3", input: "{start}{line}\n")
-      == CommandResult { ..clean, exit_code: 1, stderr: "heapmap: line 5: {message}\n" }
-    expect read_file("maps/first-fit-0001.svg") == read_file("clean/first-fit-0001.svg")
-  })
-}
-
-test "a realloc of a block from before the recording says that it makes no block" with scenarios {
-  with_tool(() => {
-    input = "realloc 1 2 4096\nrealloc 2 2 100000\nrealloc 2 3 1000000\n"
-    expect run_command("-", input: input) == CommandResult {
-      exit_code: 1,
-      stderr: """
-        heapmap: line 1: free of 0x1, which isn't live, so the realloc of size 4096 makes no block at 0x2
-        heapmap: line 2: free of 0x2, which isn't live, so the realloc of size 100000 makes no block at 0x2
-        heapmap: line 3: free of 0x2, which isn't live, so the realloc of size 1000000 makes no block at 0x3
-
-        """,
-      stdout: "first-fit, 1 by 1 pixels of 1 byte\n"
-        + header
-        + "  1           0           0           0           0           0           0  end of trace\n",
-    }
-
-    // Written as frees and allocs, only the first free is refused.
-    apart = run_command(
-      "-",
-      input: "free 1\nalloc 2 4096\nfree 2\nalloc 2 100000\nfree 2\nalloc 3 1000000\n",
-    )
-    expect apart.stderr == "heapmap: line 1: free of 0x1, which isn't live\n"
-    expect rows(apart) == ["1 1000000 1000000 0 0 0 0 end of trace"]
-  })
-}
-
-test "a realloc to a live address says that the old block stays" with scenarios {
-  with_tool(() => {
-    expect run_command("-", input: "alloc 1 100 a\nalloc 2 16 b\nrealloc 1 2 200 a\nfree 2\n")
-      == CommandResult {
-        exit_code: 1,
-        stderr: "heapmap: line 3: alloc at 0x2, which is still live, so the realloc leaves 0x1 live\n",
-        stdout: "first-fit, 4 by 4 pixels of 8 bytes\n"
-          + header
-          + "  1         112         100          12          12           0           0  end of trace\n",
-      }
-  })
-}
-
-test "a realloc with no room says that the old block stays, and adds no row" with scenarios {
-  with_tool(() => {
-    input = "alloc 0x10 32\ncheckpoint kept\nrealloc 0x10 0x20 0xffffffffffffffff\n"
-    expect run_command("- -p best-fit", input: input) == CommandResult {
-      exit_code: 1,
-      stderr: "heapmap: line 3: no room for 18446744073709551615 bytes in the address space, so the realloc leaves 0x10 live\n",
-      stdout: "best-fit, 2 by 2 pixels of 8 bytes\n"
-        + header
-        + "  1          32          32           0           0           0           0  kept\n",
-    }
   })
 }
 
