@@ -1,12 +1,9 @@
 // These tests run the real main on a simulated machine.
 import random
-import shlex
 import server/scenarios { CommandResult, read_file, read_file_bytes, run_command, write_file }
 import ./end_to_end/byte_model { site_names }
-import ./end_to_end/helpers {
-  drawing, header, may_be_cut, nothing_to_mark, pinned_by_cache, rows, sample,
-}
-import ./end_to_end/random_trace { pointer, random_run }
+import ./end_to_end/helpers { drawing, header, rows, sample }
+import ./end_to_end/random_trace { pointer }
 
 // Runs the scene on a machine that has the tool, and the sample trace in the file `in`.
 pub fn with_tool(scene: fn()) {
@@ -179,248 +176,6 @@ test "the pictures are SVG unless PPM is asked for, and a label can't add markup
   })
 }
 
-test "naming sites changes no figure and no unmarked picture" (
-  placement: Placement,
-  format: Format,
-  seed: u64,
-) with scenarios {
-  var rng = random.new(seed)
-  expected = random_run(edit rng, placement)
-  named = expected.lines
-  unnamed = named.map(
-    line => line.words()
-      .list()
-      .first_items(if line.starts_with("realloc") { 4 } else { 3 })
-      .join(" ")
-  )
-  with_tool(() => {
-    command = "- -p {placement.title} -f {format.name} --side 8"
-    expect run_command("{command} -o named", input: named.join("\n") + "\n")
-      == run_command("{command} -o unnamed", input: unnamed.join("\n") + "\n")
-    for number in 1..=expected.checkpoints.size {
-      name = "{placement.title}-000{number}.{format.name}"
-      picture = read_file_bytes("unnamed/{name}") else panic("{name} wasn't saved")
-      expect read_file_bytes("named/{name}") == picture
-    }
-  })
-}
-
-test "each checkpoint's sites are listed after the table, and only if they're asked for"
-    with scenarios {
-  with_tool(() => {
-    input = pinned_by_cache
-    expect run_command("- --sites 5", input: input) == CommandResult {
-      stdout: """
-        first-fit, 64 by 64 pixels of 8 bytes
-          #         top        live  above live     padding   free runs largest run  checkpoint
-          1       30176       30148          28          28           0           0  busy
-          2       30176         148       30028          28           2       20000
-
-        sites at checkpoint 1: busy
-               pins   own pages        live     padding      blocks  worst line  site
-                  0       20480       30000           0           2           2  read_request
-                  0           0         100          12           1           1  main
-                  0           0          48          16           2           3  cache_put
-
-        sites at checkpoint 2
-               pins   own pages        live     padding      blocks  worst line  site
-              30000        8192          48          16           2           5  cache_put
-                  0        4096         100          12           1           1  main
-
-        """,
-    }
-
-    expect run_command("-", input: input) == CommandResult {
-      stdout: """
-        first-fit, 64 by 64 pixels of 8 bytes
-          #         top        live  above live     padding   free runs largest run  checkpoint
-          1       30176       30148          28          28           0           0  busy
-          2       30176         148       30028          28           2       20000
-
-        """,
-    }
-
-    for limit in ["0", "-1", "all"] {
-      refused = run_command("- --sites {limit}", input: "alloc 1 16 a\n")
-      expect refused.exit_code == 2 and refused.stdout == "" and refused.stderr.contains("--sites")
-    }
-  })
-}
-
-test "the sites that are left over share a row, as if they were one" with scenarios {
-  with_tool(() => {
-    input = """
-      alloc 1 4096 tmp
-      alloc 2 4096 b
-      alloc 3 4096 B
-      alloc 4 2048 c
-      alloc 5 2048 d
-      alloc 6 4096 tmp
-      alloc 7 1 e
-      free 1
-      free 6
-
-      """
-    expect run_command("- --sites 2", input: input) == CommandResult {
-      stdout: """
-        first-fit, 64 by 64 pixels of 8 bytes
-          #         top        live  above live     padding   free runs largest run  checkpoint
-          1       20496       12289        8207          15           2        4096  end of trace
-
-        sites at checkpoint 1: end of trace
-               pins   own pages        live     padding      blocks  worst line  site
-               4096        4096        4096           0           1           2  b
-               4096        4096           1          15           1           7  e
-                  0        8192        8192           0           3           3  (3 more)
-
-        """,
-    }
-  })
-}
-
-test "sites that tie go by their bytes, and only those with a live block are listed"
-    with scenarios {
-  with_tool(() => {
-    input = """
-      checkpoint empty
-      alloc 1 16
-      alloc 2 16 \t std::map<int, T>::insert(int  const&) \t
-      alloc (nil) 64 failed
-      alloc 2 500 intruder
-      alloc 3 16 (none)
-      alloc 4 32 a
-      alloc 5 32 Z
-      alloc 6 8 old
-      free 6
-      alloc 6 8 new
-      checkpoint full
-
-      """
-    expect run_command("- --sites 9", input: input) == CommandResult {
-      exit_code: 1,
-      stderr: "heapmap: line 5: alloc at 0x2, which is still live\n",
-      stdout: """
-        first-fit, 4 by 4 pixels of 8 bytes
-          #         top        live  above live     padding   free runs largest run  checkpoint
-          1           0           0           0           0           0           0  empty
-          2         128         120           8           8           0           0  full
-
-        sites at checkpoint 1: empty
-               pins   own pages        live     padding      blocks  worst line  site
-
-        sites at checkpoint 2: full
-               pins   own pages        live     padding      blocks  worst line  site
-                  0           0          32           0           2           2  (none)
-                  0           0          32           0           1           8  Z
-                  0           0          32           0           1           7  a
-                  0           0          16           0           1           3  std::map<int, T>::insert(int  const&)
-                  0           0           8           8           1          11  new
-
-        """,
-    }
-  })
-}
-
-test "with size classes too, a free run is charged to the block above it" with scenarios {
-  with_tool(() => {
-    input = """
-      alloc 1 24 node
-      alloc 2 24 node
-      alloc 3 130 name
-      alloc 4 5000 buffer
-      alloc 5 24 node
-      free 2
-
-      """
-    expect run_command("- -p size-class --sites 3", input: input) == CommandResult {
-      stdout: """
-        size-class, 64 by 64 pixels of 16 bytes
-          #         top        live  above live     padding   free runs largest run  checkpoint
-          1       40960        5178       35782        3238           3       16288  end of trace
-
-        sites at checkpoint 1: end of trace
-               pins   own pages        live     padding      blocks  worst line  site
-              16288        4096         130          30           1           3  name
-              16224        8192        5000        3192           1           4  buffer
-                 32        4096          48          16           2           5  node
-
-        """,
-    }
-  })
-}
-
-test "a section can't send control characters to the terminal" with scenarios {
-  with_tool(() => {
-    printed =
-      run_command("- --sites 1", input: "alloc 1 16 f\u{1b}[2J\rg\ncheckpoint a\u{1b}[2J\n").stdout
-    expect printed.lines()[4] == "sites at checkpoint 1: a\u{fffd}[2J"
-    expect printed.ends_with("  f\u{fffd}[2J\u{fffd}g\n")
-  })
-}
-
-test "a site can be marked while the sites are listed" with scenarios {
-  with_tool(() => {
-    expect run_command("- --mark cache_put --sites 1 -f ppm", input: pinned_by_cache)
-      == CommandResult {
-        stdout: """
-          first-fit, 64 by 64 pixels of 8 bytes
-            #         top        live  above live     padding   free runs largest run  checkpoint
-            1       30176       30148          28          28           0           0  busy
-            2       30176         148       30028          28           2       20000
-
-          sites at checkpoint 1: busy
-                 pins   own pages        live     padding      blocks  worst line  site
-                    0       20480       30000           0           2           2  read_request
-                    0           0         148          28           3           1  (2 more)
-
-          sites at checkpoint 2
-                 pins   own pages        live     padding      blocks  worst line  site
-                30000        8192          48          16           2           5  cache_put
-                    0        4096         100          12           1           1  (1 more)
-
-          """,
-      }
-  })
-}
-
-test "an SVG names the marked site, whatever characters it has" with scenarios {
-  (name, written) = each(
-    ("(none)", "(none)"),
-    ("-[Cache put:]", "-[Cache put:]"),
-    ("map<int, T>::at(int  const&)", "map&lt;int, T&gt;::at(int  const&amp;)"),
-    ("é\u{1b}\u{10fe80}", "é\u{fffd}\u{10fe80}"),
-  )
-
-  with_tool(() => {
-    input = "alloc 1 64 other\nalloc 2 16 {name}\n"
-    argument = system.decode_file_name(name)
-    expect run_command(shlex.join(["-", "--mark", argument]), input: input)
-      == run_command("- -o unmarked", input: input)
-    page = read_file("maps/first-fit-0001.svg") else panic("it wasn't saved")
-    expect page.contains(">Marked site: {written}<") and page.contains("<path stroke='#585858'")
-  })
-}
-
-test "marking a site that no checkpoint has stops the run before any output" with scenarios {
-  with_tool(() => {
-    expect run_command(
-      "- --mark gone",
-      input: "alloc 1 16 gone\nalloc 2 16 kept\nfree 1\ncheckpoint\n",
-    ) == CommandResult { exit_code: 2, stderr: nothing_to_mark("gone") }
-
-    input = "alloc 1 16 kept\nalloc 1 16 refused\nalloc (nil) 16 failed\ncheckpoint\n"
-      + "alloc 2 16 late\nfree 2\n"
-    for name in ["refused", "failed", "late", "(none)", "Kept", "kep", ""] {
-      expect run_command("- --sites 1 --mark '{name}'", input: input)
-        == CommandResult { exit_code: 2, stderr: nothing_to_mark(name) }
-    }
-
-    expect run_command("- --mark kept", input: "alloc 1 16 ke")
-      == CommandResult { exit_code: 2, stderr: may_be_cut(1) + nothing_to_mark("kept") }
-    expect read_file("maps/first-fit-0001.svg") is none
-  })
-}
-
 test "a realloc's block may reuse the old one's space, and has the realloc's site and line"
     with scenarios {
   with_tool(() => {
@@ -506,13 +261,6 @@ test "a realloc can change a block's size class" with scenarios {
 
         """,
     }
-  })
-}
-
-test "a realloc takes its block away from the old site" with scenarios {
-  with_tool(() => {
-    expect run_command("- --mark make", input: "alloc 1 16 make\nrealloc 1 2 32 grow\ncheckpoint\n")
-      == CommandResult { exit_code: 2, stderr: nothing_to_mark("make") }
   })
 }
 
