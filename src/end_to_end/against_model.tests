@@ -5,7 +5,8 @@ import ../main { with_tool }
 import ../placement { Placement }
 import ./byte_model { site_names }
 import ./helpers { cut_and_skipped, may_be_cut, nothing_to_mark, rows }
-import ./random_trace { random_run }
+import ./random_trace { random_lines }
+import ./run_model { expected_of }
 
 // How a trace ends: with a line feed, without one, or with the start of one more line.
 type Ending = whole | no_newline | cut_off
@@ -16,22 +17,23 @@ test "the figures, messages and pictures are those found a byte at a time" (
   seed: u64,
 ) with scenarios {
   var rng = random.new(seed)
-  expected = random_run(edit rng, placement)
+  lines = random_lines(edit rng)
+  expected = expected_of(lines, placement)
   top = expected.checkpoints.map(seen => seen.ages.size).max() else 0
   max_age = expected.checkpoints.flat_map(seen => seen.ages.filter_map(age => age)).max() else 0
   side = 1 << rng.below(6)
   bytes_per_pixel = max(top.ceil_div(side * side), 1) + rng.below(3)
   (tail, warning) = match ending {
     :whole => ("\n", "")
-    :no_newline if expected.lines.last() == "" => ("", "")
-    :no_newline => ("", may_be_cut(expected.lines.size))
-    :cut_off => ("\nalloc 1", cut_and_skipped(expected.lines.size + 1))
+    :no_newline if lines.last() == :skipped("") => ("", "")
+    :no_newline => ("", may_be_cut(lines.size))
+    :cut_off => ("\nalloc 1", cut_and_skipped(lines.size + 1))
   }
 
   with_tool(() => {
     result = run_command(
       "- -p {placement.title} -f ppm --side {side} --bytes-per-pixel {bytes_per_pixel}",
-      input: expected.lines.join("\n") + tail,
+      input: lines.map(line => line.written()).join("\n") + tail,
     )
     expect result.stderr == warning + expected.messages.map(message => "{message}\n").join("")
     expect result.exit_code
@@ -49,11 +51,12 @@ test "the figures, messages and pictures are those found a byte at a time" (
 test "the sites' sections are those found a byte at a time" (placement: Placement, seed: u64)
     with scenarios {
   var rng = random.new(seed)
-  expected = random_run(edit rng, placement)
+  lines = random_lines(edit rng)
+  expected = expected_of(lines, placement)
   limit = 1 + rng.below(site_names.size)
   with_tool(() => {
     command = "- -p {placement.title} -f ppm --side 1"
-    input = expected.lines.join("\n") + "\n"
+    input = lines.map(line => line.written()).join("\n") + "\n"
     without = run_command(command, input: input)
     var stdout = copy without.stdout
     for at, seen in expected.checkpoints { stdout.add(seen.section(at + 1, limit)) }
@@ -67,7 +70,8 @@ test "marked pictures are those found a byte at a time, and nothing printed chan
   seed: u64,
 ) with scenarios {
   var rng = random.new(seed)
-  expected = random_run(edit rng, placement)
+  lines = random_lines(edit rng)
+  expected = expected_of(lines, placement)
   top = expected.checkpoints.map(seen => seen.ages.size).max() else 0
   max_age = expected.checkpoints.flat_map(seen => seen.ages.filter_map(age => age)).max() else 0
   side = 1 << rng.below(6)
@@ -77,7 +81,7 @@ test "marked pictures are those found a byte at a time, and nothing printed chan
   with_tool(() => {
     command =
       "- -p {placement.title} -f ppm --side {side} --bytes-per-pixel {bytes_per_pixel} --sites 2"
-    input = expected.lines.join("\n") + "\n"
+    input = lines.map(line => line.written()).join("\n") + "\n"
     result = run_command("{command} --mark '{site_names[site]}'", input: input)
     if not expected.checkpoints.any(seen => seen.sites.has(site)) {
       expect result == CommandResult { exit_code: 2, stderr: nothing_to_mark(site_names[site]) }

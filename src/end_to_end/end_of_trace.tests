@@ -4,7 +4,7 @@ import server/scenarios { CommandResult, read_file, run_command, write_file }
 import ../main { with_tool }
 import ../placement { Placement }
 import ./helpers { cut_and_skipped, header, may_be_cut, rows }
-import ./random_trace { random_run }
+import ./random_trace { random_texts }
 
 test "a trace with no checkpoint has one at its end" with scenarios {
   with_tool(() => {
@@ -101,7 +101,7 @@ test "a trace that goes on to change the heap runs just as if it ended with a ch
   seed: u64,
 ) with scenarios {
   var rng = random.new(seed)
-  input = random_run(edit rng, placement).lines.join("\n")
+  input = random_texts(edit rng).join("\n")
     + "\nalloc 10 20000 late\n"
     + ["", "free 10\n", "realloc 10 11 8 late\n", "free 11\n"][rng.below(4)]
   mark = ["", "--mark late", "--mark a"][rng.below(3)]

@@ -4,7 +4,7 @@ import server/scenarios { CommandResult, read_file_bytes, run_command }
 import ../main { Format, with_tool }
 import ../placement { Placement }
 import ./helpers { header, rows }
-import ./random_trace { random_run }
+import ./random_trace { random_texts }
 
 test "a null pointer's lines are skipped, and 0 is an ordinary address" with scenarios {
   with_tool(() => {
@@ -79,7 +79,7 @@ test "null lines change no figure and no picture, wherever they are" (
   more: List<NullLine>,
 ) with scenarios {
   var rng = random.new(seed)
-  plain = random_run(edit rng, placement).lines.filter(line => not line.contains("(nil)"))
+  plain = random_texts(edit rng).filter(line => not line.contains("(nil)"))
   var with_nulls = copy plain
   for null in [first] + more {
     line: Text = match null {

@@ -4,7 +4,8 @@ import server/scenarios { CommandResult, read_file_bytes, run_command }
 import ../main { Format, with_tool }
 import ../placement { Placement }
 import ./helpers { pinned_by_cache }
-import ./random_trace { random_run }
+import ./random_trace { random_lines }
+import ./run_model { expected_of }
 
 test "each checkpoint's sites are listed after the table, and only if they're asked for"
     with scenarios {
@@ -165,8 +166,8 @@ test "naming sites changes no figure and no unmarked picture" (
   seed: u64,
 ) with scenarios {
   var rng = random.new(seed)
-  expected = random_run(edit rng, placement)
-  named = expected.lines
+  lines = random_lines(edit rng)
+  named = lines.map(line => line.written())
   unnamed = named.map(
     line => line.words()
       .list()
@@ -177,7 +178,7 @@ test "naming sites changes no figure and no unmarked picture" (
     command = "- -p {placement.title} -f {format.name} --side 8"
     expect run_command("{command} -o named", input: named.join("\n") + "\n")
       == run_command("{command} -o unnamed", input: unnamed.join("\n") + "\n")
-    for number in 1..=expected.checkpoints.size {
+    for number in 1..=expected_of(lines, placement).checkpoints.size {
       name = "{placement.title}-000{number}.{format.name}"
       picture = read_file_bytes("unnamed/{name}") else panic("{name} wasn't saved")
       expect read_file_bytes("named/{name}") == picture
