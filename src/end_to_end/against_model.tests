@@ -3,10 +3,22 @@ import random
 import server/scenarios { CommandResult, read_file_bytes, run_command }
 import ../main { with_tool }
 import ../placement { Placement }
-import ./byte_model { site_names }
+import ./byte_model { ModelScale, Seen, site_names }
 import ./helpers { cut_and_skipped, may_be_cut, nothing_to_mark, rows }
 import ./random_trace { random_lines }
 import ./run_model { expected_of }
+
+// A scale that holds every checkpoint, with little to spare.
+fn random_scale(edit rng: random.Rng, checkpoints: [Seen]) -> ModelScale {
+  top = checkpoints.map(seen => seen.ages.size).max() else 0
+  max_age = checkpoints.flat_map(seen => seen.ages.filter_map(age => age)).max() else 0
+  side = 1 << rng.below(6)
+  ModelScale { side, bytes_per_pixel: max(top.ceil_div(side * side), 1) + rng.below(3), max_age }
+}
+
+fn scale_options(scale: ModelScale) -> Text {
+  "--side {scale.side} --bytes-per-pixel {scale.bytes_per_pixel}"
+}
 
 // How a trace ends: with a line feed, without one, or with the start of one more line.
 type Ending = whole | no_newline | cut_off
@@ -19,10 +31,7 @@ test "the figures, messages and pictures are those found a byte at a time" (
   var rng = random.new(seed)
   lines = random_lines(edit rng)
   expected = expected_of(lines, placement)
-  top = expected.checkpoints.map(seen => seen.ages.size).max() else 0
-  max_age = expected.checkpoints.flat_map(seen => seen.ages.filter_map(age => age)).max() else 0
-  side = 1 << rng.below(6)
-  bytes_per_pixel = max(top.ceil_div(side * side), 1) + rng.below(3)
+  scale = random_scale(edit rng, expected.checkpoints)
   (tail, warning) = match ending {
     :whole => ("\n", "")
     :no_newline if lines.last() == :skipped("") => ("", "")
@@ -32,7 +41,7 @@ test "the figures, messages and pictures are those found a byte at a time" (
 
   with_tool(() => {
     result = run_command(
-      "- -p {placement.title} -f ppm --side {side} --bytes-per-pixel {bytes_per_pixel}",
+      "- -p {placement.title} -f ppm {scale_options(scale)}",
       input: lines.map(line => line.written()).join("\n") + tail,
     )
     expect result.stderr == warning + expected.messages.map(message => "{message}\n").join("")
@@ -42,8 +51,7 @@ test "the figures, messages and pictures are those found a byte at a time" (
     expect read_file_bytes("maps/{placement.title}-000{rows(result).size + 1}.ppm") is none
     for at, seen in expected.checkpoints {
       expect rows(result)[at] == seen.row(at + 1)
-      expect read_file_bytes("maps/{placement.title}-000{at + 1}.ppm")
-        == seen.picture(side, bytes_per_pixel, max_age)
+      expect read_file_bytes("maps/{placement.title}-000{at + 1}.ppm") == seen.picture(scale)
     }
   })
 }
@@ -72,15 +80,11 @@ test "marked pictures are those found a byte at a time, and nothing printed chan
   var rng = random.new(seed)
   lines = random_lines(edit rng)
   expected = expected_of(lines, placement)
-  top = expected.checkpoints.map(seen => seen.ages.size).max() else 0
-  max_age = expected.checkpoints.flat_map(seen => seen.ages.filter_map(age => age)).max() else 0
-  side = 1 << rng.below(6)
-  bytes_per_pixel = max(top.ceil_div(side * side), 1) + rng.below(3)
+  scale = random_scale(edit rng, expected.checkpoints)
   site = rng.below(site_names.size)
 
   with_tool(() => {
-    command =
-      "- -p {placement.title} -f ppm --side {side} --bytes-per-pixel {bytes_per_pixel} --sites 2"
+    command = "- -p {placement.title} -f ppm {scale_options(scale)} --sites 2"
     input = lines.map(line => line.written()).join("\n") + "\n"
     result = run_command("{command} --mark '{site_names[site]}'", input: input)
     if not expected.checkpoints.any(seen => seen.sites.has(site)) {
@@ -90,8 +94,7 @@ test "marked pictures are those found a byte at a time, and nothing printed chan
 
     expect result == run_command("{command} -o unmarked", input: input)
     for at, seen in expected.checkpoints {
-      expect read_file_bytes("maps/{placement.title}-000{at + 1}.ppm")
-        == seen.picture(side, bytes_per_pixel, max_age, site)
+      expect read_file_bytes("maps/{placement.title}-000{at + 1}.ppm") == seen.picture(scale, site)
     }
   })
 }

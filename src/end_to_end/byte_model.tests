@@ -86,13 +86,10 @@ fn textbook_pixel(side: Int, position: Int) -> (Int, Int) {
   (x, y)
 }
 
-pub fn Seen.picture(
-  self,
-  side: Int,
-  bytes_per_pixel: Int,
-  max_age: Int,
-  marked: Int? = none,
-) -> List<u8> {
+pub data ModelScale { side: Int, bytes_per_pixel: Int, max_age: Int }
+
+pub fn Seen.picture(self, scale: ModelScale, marked: Int? = none) -> List<u8> {
+  ModelScale { side, bytes_per_pixel, max_age } = scale
   var shades = List.filled(side * side, Shade.above_top)
   for position, bytes in @ages.chunks(bytes_per_pixel) {
     (x, y) = textbook_pixel(side, position)

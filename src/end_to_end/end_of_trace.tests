@@ -3,8 +3,10 @@ import random
 import server/scenarios { CommandResult, read_file, run_command, write_file }
 import ../main { with_tool }
 import ../placement { Placement }
-import ./helpers { cut_and_skipped, header, may_be_cut, rows }
-import ./random_trace { random_texts }
+import ./helpers {
+  cut_and_skipped, expect_same_pictures, header, may_be_cut, nothing_to_mark, rows,
+}
+import ./random_trace { checkpoint_count, random_texts }
 
 test "a trace with no checkpoint has one at its end" with scenarios {
   with_tool(() => {
@@ -104,14 +106,16 @@ test "a trace that goes on to change the heap runs just as if it ended with a ch
   input = random_texts(edit rng).join("\n")
     + "\nalloc 10 20000 late\n"
     + ["", "free 10\n", "realloc 10 11 8 late\n", "free 11\n"][rng.below(4)]
-  mark = ["", "--mark late", "--mark a"][rng.below(3)]
+  site = ["", "late", "a"][rng.below(3)]
+  mark = if site.is_empty() { "" } else { "--mark {site}" }
   with_tool(() => {
     command = "- -p {placement.title} --sites 2 {mark}"
-    expect run_command("{command} -o implied", input: input)
+    implied = run_command("{command} -o implied", input: input)
+    expect implied
       == run_command("{command} -o written", input: input + "checkpoint end of trace\n")
-    for number in 1..=5 {
-      name = "{placement.title}-000{number}.svg"
-      expect read_file("implied/{name}") == read_file("written/{name}")
-    }
+
+    // The trace may have no block to mark.
+    count = if implied.stderr == nothing_to_mark(site) { 0 } else { checkpoint_count + 1 }
+    expect_same_pictures("implied", "written", placement, :svg, count)
   })
 }

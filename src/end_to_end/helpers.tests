@@ -1,6 +1,8 @@
 // What the tests in this folder share. They run the real main on a simulated machine, and each file
 // has one subject.
 import server/scenarios { CommandResult, read_file_bytes }
+import ../main { Format }
+import ../placement { Placement }
 
 pub const sample = """
   # Two holes, of 64 and 32 bytes, and then a request that fits either.
@@ -57,4 +59,22 @@ pub fn drawing(path: Str) -> List<Text> {
   })
 
   marks.chunks(side).map(row => row.join(""))
+}
+
+// Both folders have just `count` pictures, which are the same, byte for byte.
+pub fn expect_same_pictures(
+  folder: Str,
+  other: Str,
+  placement: Placement,
+  format: Format,
+  count: Int,
+) {
+  require count < 9
+
+  for number in 1..=9 {
+    name = "{placement.title}-000{number}.{format.name}"
+    picture = read_file_bytes("{folder}/{name}")
+    expect (picture is not none) == (number <= count)
+    expect read_file_bytes("{other}/{name}") == picture
+  }
 }

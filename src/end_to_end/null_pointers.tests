@@ -1,9 +1,9 @@
 // Lines with `(nil)` for an address.
 import random
-import server/scenarios { CommandResult, read_file_bytes, run_command }
+import server/scenarios { CommandResult, run_command }
 import ../main { Format, with_tool }
 import ../placement { Placement }
-import ./helpers { header, rows }
+import ./helpers { expect_same_pictures, header, rows }
 import ./random_trace { random_texts }
 
 test "a null pointer's lines are skipped, and 0 is an ordinary address" with scenarios {
@@ -98,10 +98,6 @@ test "null lines change no figure and no picture, wherever they are" (
     after = run_command("{command} -o nulls", input: with_nulls.join("\n") + "\n")
     expect after.stdout == before.stdout and after.exit_code == before.exit_code
     expect after.stderr.lines().size == before.stderr.lines().size
-    for number in 1..=rows(before).size {
-      name = "{placement.title}-000{number}.{format.name}"
-      picture = read_file_bytes("plain/{name}") else panic("{name} wasn't saved")
-      expect read_file_bytes("nulls/{name}") == picture
-    }
+    expect_same_pictures("plain", "nulls", placement, format, rows(before).size)
   })
 }

@@ -18,7 +18,7 @@ pub const too_large = 1 << 61
 
 const address_count = 10
 
-const checkpoint_count = 3
+pub const checkpoint_count = 3
 const lines_per_checkpoint = 20
 
 // How many lines follow the last checkpoint. A short tail is often all skipped or refused.

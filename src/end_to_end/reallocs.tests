@@ -1,9 +1,10 @@
 // Reallocs that are carried out.
 import random
-import server/scenarios { CommandResult, read_file_bytes, run_command }
+import server/scenarios { CommandResult, run_command }
 import ../main { Format, with_tool }
 import ../placement { Placement }
 import ./byte_model { site_names }
+import ./helpers { expect_same_pictures }
 import ./random_trace { pointer }
 
 test "a realloc's block may reuse the old one's space, and has the realloc's site and line"
@@ -135,10 +136,6 @@ test "a good recording gives the same output and pictures, however its reallocs 
     command = "- -p {placement.title} -f {format.name} --side 16 --sites 3"
     expected = CommandResult { stdout: run_command("{command} -o apart", input: apart).stdout }
     expect run_command("{command} -o joined", input: joined) == expected
-    for number in 1..=3 {
-      name = "{placement.title}-000{number}.{format.name}"
-      picture = read_file_bytes("apart/{name}") else panic("{name} wasn't saved")
-      expect read_file_bytes("joined/{name}") == picture
-    }
+    expect_same_pictures("joined", "apart", placement, format, 3)
   })
 }

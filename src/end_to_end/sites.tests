@@ -1,9 +1,9 @@
 // The sections that `--sites` prints.
 import random
-import server/scenarios { CommandResult, read_file_bytes, run_command }
+import server/scenarios { CommandResult, run_command }
 import ../main { Format, with_tool }
 import ../placement { Placement }
-import ./helpers { pinned_by_cache }
+import ./helpers { expect_same_pictures, pinned_by_cache }
 import ./random_trace { random_lines }
 import ./run_model { expected_of }
 
@@ -178,10 +178,7 @@ test "naming sites changes no figure and no unmarked picture" (
     command = "- -p {placement.title} -f {format.name} --side 8"
     expect run_command("{command} -o named", input: named.join("\n") + "\n")
       == run_command("{command} -o unnamed", input: unnamed.join("\n") + "\n")
-    for number in 1..=expected_of(lines, placement).checkpoints.size {
-      name = "{placement.title}-000{number}.{format.name}"
-      picture = read_file_bytes("unnamed/{name}") else panic("{name} wasn't saved")
-      expect read_file_bytes("named/{name}") == picture
-    }
+    count = expected_of(lines, placement).checkpoints.size
+    expect_same_pictures("named", "unnamed", placement, format, count)
   })
 }
