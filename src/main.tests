@@ -24,6 +24,31 @@ test "each checkpoint gets a row of figures" with scenarios {
   })
 }
 
+test "a trace may have a byte-order mark, CR LF, tabs and the largest address" with scenarios {
+  with_tool(() => {
+    input = "\u{feff}alloc\t0xFFFFFFFFFFFFFFFF 0x20 -[Cache put:]\r\n\r\n  # note\r\n"
+      + "alloc 7 1\r\nfree 7\r\ncheckpoint  café \r\n"
+      + "realloc 18446744073709551615 7 0 -[Cache put:]\r\n"
+    expect run_command("- --mark '-[Cache put:]' --sites 1", input: input) == CommandResult {
+      stdout: """
+        first-fit, 2 by 2 pixels of 8 bytes
+          #         top        live  above live     padding   free runs largest run  checkpoint
+          1          32          32           0           0           0           0  café
+          2          16           0          16          16           0           0  end of trace
+
+        sites at checkpoint 1: café
+               pins   own pages        live     padding      blocks  worst line  site
+                  0        4096          32           0           1           1  -[Cache put:]
+
+        sites at checkpoint 2: end of trace
+               pins   own pages        live     padding      blocks  worst line  site
+                  0        4096           0          16           1           7  -[Cache put:]
+
+        """,
+    }
+  })
+}
+
 test "a label can't send control characters to the terminal" with scenarios {
   with_tool(() => {
     expect rows(run_command("-", input: "checkpoint a\u{1b}[2J")) == ["1 0 0 0 0 0 0 a\u{fffd}[2J"]

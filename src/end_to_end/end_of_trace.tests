@@ -55,6 +55,21 @@ test "a free after the last checkpoint gets a row, a picture and a section" with
   })
 }
 
+test "lines that undo each other add the row, even after a label that's the same" with scenarios {
+  with_tool(() => {
+    input = "alloc 1 1601\ncheckpoint end of trace\nalloc 2 99999\nfree 2\n"
+    expect run_command("- --bytes-per-pixel 100", input: input) == CommandResult {
+      stdout: """
+        first-fit, 8 by 8 pixels of 100 bytes
+          #         top        live  above live     padding   free runs largest run  checkpoint
+          1        1616        1601          15          15           0           0  end of trace
+          2        1616        1601          15          15           0           0  end of trace
+
+        """,
+    }
+  })
+}
+
 test "a site can be marked that only an unended last line names" with scenarios {
   with_tool(() => {
     input = "alloc 1 16 make\ncheckpoint small\nrealloc 1 2 200 grow"

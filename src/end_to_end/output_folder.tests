@@ -15,6 +15,28 @@ test "a picture that can't be saved stops the run, and the trace is never overwr
   })
 }
 
+test "a trace with the name of the first picture stops the run after the header" with scenarios {
+  with_tool(() => {
+    write_file("maps/first-fit-0001.svg", "alloc 1 16\n")
+    expect run_command("maps/first-fit-0001.svg") == CommandResult {
+      exit_code: 2,
+      stdout: "first-fit, 1 by 1 pixels of 16 bytes\n" + header,
+      stderr: "heapmap: a picture would overwrite the trace\n",
+    }
+
+    expect read_file("maps/first-fit-0001.svg") == "alloc 1 16\n"
+  })
+}
+
+test "a file in the folder's place stops the run before any output" with scenarios {
+  with_tool(() => {
+    write_file("taken", "not a folder\n")
+    result = run_command("- --out taken", input: "alloc 1 16\n")
+    expect result.exit_code == 3 and result.stdout == "" and result.stderr.contains("taken")
+    expect read_file("taken") == "not a folder\n"
+  })
+}
+
 test "an earlier run's pictures are pointed out, and left alone" with scenarios {
   with_tool(() => {
     for number in 1..=3 { write_file("maps/first-fit-000{number}.svg", "old\n") }

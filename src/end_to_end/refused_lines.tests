@@ -31,6 +31,22 @@ test "a refused line is reported once with its number, and changes nothing" with
   })
 }
 
+test "a full address space is shown, and has no room even for 0 bytes" with scenarios {
+  with_tool(() => {
+    input = "alloc 1 0x1000000000000000\nalloc 2 0\ncheckpoint full\n"
+    expect run_command("- --side 2", input: input) == CommandResult {
+      exit_code: 1,
+      stderr: "heapmap: line 2: no room for 0 bytes in the address space\n",
+      stdout: """
+        first-fit, 2 by 2 pixels of 288,230,376,151,711,744 bytes
+          #         top        live  above live     padding   free runs largest run  checkpoint
+          1 1152921504606846976 1152921504606846976           0           0           0           0  full
+
+        """,
+    }
+  })
+}
+
 test "a free of a realloc's old address is a double free" with scenarios {
   with_tool(() => {
     input = """
@@ -113,6 +129,22 @@ test "a realloc of a block from before the recording says that it makes no block
     )
     expect apart.stderr == "heapmap: line 1: free of 0x1, which isn't live\n"
     expect rows(apart) == ["1 1000000 1000000 0 0 0 0 end of trace"]
+  })
+}
+
+test "a realloc that's bad in both halves gets the free's message, and adds no row" with scenarios {
+  with_tool(() => {
+    input = "alloc 1 16\nalloc 2 16\nfree 1\ncheckpoint\nrealloc 1 2 0x40\n"
+    expect run_command("-", input: input) == CommandResult {
+      exit_code: 1,
+      stderr: "heapmap: line 5: double free of 0x1, which line 3 freed, so the realloc of size 64 makes no block at 0x2\n",
+      stdout: """
+        first-fit, 2 by 2 pixels of 8 bytes
+          #         top        live  above live     padding   free runs largest run  checkpoint
+          1          32          16          16           0           1          16
+
+        """,
+    }
   })
 }
 
