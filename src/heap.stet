@@ -11,7 +11,7 @@ pub type Offset = Int where 0 <= it <= capacity
 // A number of allocations, which is how time is told. A trace is a List, so it can't have more.
 pub type Allocations = Int where 0 <= it <= 1 << 48
 
-// The alloc that made a block: the site that it names, and its line in the trace.
+// The alloc or realloc that made a block: the site that it names, and its line in the trace.
 pub data Origin { site: Site, line: Int }
 
 // `size` is what the block takes up, and `asked` is what the trace asked for. `born` is the

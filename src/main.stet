@@ -3,6 +3,7 @@ import cli
 import file_details
 import io
 import system
+import ./checkpoint { Checkpoint }
 import ./coverage { BytesPerPixel }
 import ./figures
 import ./heap { Snapshot }
@@ -11,14 +12,15 @@ import ./picture
 import ./placement { Placement }
 import ./ppm
 import ./ranking { RowLimit }
-import ./replay {
-  Checkpoint, Replay, final_snapshot, is_checkpoint_of, replayed, snapshot_after, snapshot_at,
-}
+import ./replay { Replay }
 import ./report
-import ./scale { Extent, Scale, is_ever_live }
+import ./scale { Extent, Scale }
 import ./sites { Site, Sites }
 import ./svg
 import ./trace { BadLine, Trace }
+import ./trace_spec {
+  checkpoint_at, final_heap, heap_after, is_checkpoint_of, is_ever_live, replayed,
+}
 
 // Replays an allocation trace through a simulated heap, and maps it along a Hilbert curve at each
 // checkpoint. A trace's lines are `alloc ADDRESS SIZE [SITE]`, `free ADDRESS`,
@@ -221,12 +223,12 @@ fn show_checkpoints(
   // The last picture and the last row are of the heap as the trace leaves it.
   claim if succeeds {
     last save_picture(checkpoint: drawn) returned _
-      and identical(final_snapshot(trace, options.placement), drawn.snapshot)
+      and identical(final_heap(trace, options.placement), drawn.snapshot)
   }
 
   claim if succeeds {
     last report.row(printed) returned _
-      and identical(final_snapshot(trace, options.placement), printed.snapshot)
+      and identical(final_heap(trace, options.placement), printed.snapshot)
   }
 
   var replay = Replay.new(options.placement), number = 0, sections = ""
@@ -236,12 +238,12 @@ fn show_checkpoints(
     invariant identical(replayed(trace, options.placement, at), replay)
     invariant if replay.is_at_checkpoint {
       last save_picture(checkpoint: drawn) returned _
-        and identical(snapshot_after(trace, options.placement, at), drawn.snapshot)
+        and identical(heap_after(trace, options.placement, at), drawn.snapshot)
     }
 
     invariant if replay.is_at_checkpoint {
       last report.row(printed) returned _
-        and identical(snapshot_after(trace, options.placement, at), printed.snapshot)
+        and identical(heap_after(trace, options.placement, at), printed.snapshot)
     }
 
     replay.apply(step) catch refusal {
@@ -252,7 +254,7 @@ fn show_checkpoints(
     if step.event is :checkpoint(label) {
       number += 1
       checkpoint = Checkpoint { number, label, snapshot: replay.snapshot() }
-      prove identical(snapshot_at(trace, options.placement, at), checkpoint.snapshot)
+      prove identical(checkpoint_at(trace, options.placement, at), checkpoint.snapshot)
       sections.add(show_checkpoint(checkpoint, trace.sites, chosen, mark, folder, options))
     }
   }
@@ -260,7 +262,7 @@ fn show_checkpoints(
   if not replay.is_at_checkpoint {
     number += 1
     checkpoint = Checkpoint { number, label: "end of trace", snapshot: replay.snapshot() }
-    prove identical(snapshot_at(trace, options.placement, trace.steps.size), checkpoint.snapshot)
+    prove identical(checkpoint_at(trace, options.placement, trace.steps.size), checkpoint.snapshot)
     sections.add(show_checkpoint(checkpoint, trace.sites, chosen, mark, folder, options))
   }
 

@@ -1,37 +1,12 @@
-// Applies a trace's allocations and frees to the simulated heap.
+// Applies a trace's allocs, frees and reallocs to the simulated heap.
 part proofs/replay
 
 import sorted
 import ./heap { Allocations, Offset, Origin, SimulatedHeap, Snapshot }
 import ./placement { Allocator, Placement, max_slack }
+import ./refusal { Refusal }
 import ./span { Span }
-import ./trace { Address, Event, Step, Trace }
-
-// Why a line of the trace changed nothing.
-pub type Refusal =
-  | never_allocated(Address)
-  | already_freed(Address, line: Int)
-  | still_live(Address)
-  | no_room(size: u64)
-
-// A realloc is refused whole, so its message also says what became of its other half.
-pub fn Refusal.message(self, refused: Event) -> Text {
-  :realloc(call) = refused else return @reason()
-  match self {
-    :never_allocated(_) | :already_freed(_, _) =>
-      "{@reason()}, so the realloc of size {call.size} makes no block at 0x{call.to.hex(1)}"
-    :still_live(_) | :no_room(_) => "{@reason()}, so the realloc leaves 0x{call.from.hex(1)} live"
-  }
-}
-
-fn Refusal.reason(self) -> Text {
-  match self {
-    :never_allocated(address) => "free of 0x{address.hex(1)}, which isn't live"
-    :already_freed(address, line) => "double free of 0x{address.hex(1)}, which line {line} freed"
-    :still_live(address) => "alloc at 0x{address.hex(1)}, which is still live"
-    :no_room(size) => "no room for {size} bytes in the address space"
-  }
-}
+import ./trace { Address, Step }
 
 pub type Replay {
   heap: SimulatedHeap,
@@ -259,38 +234,3 @@ pub fn Replay.apply(edit self, step: Step) {
 
   @is_at_checkpoint = step.event is :checkpoint(_)
 }
-
-// The replay after the trace's first `count` steps.
-pub spec fn replayed(trace: Trace, placement: Placement, count: Int) -> Replay? {
-  if count <= 0 { return started(placement) }
-  (try replayed(trace, placement, count - 1)).after(try trace.steps.get(count - 1))
-}
-
-// The snapshot that this step takes, if it's a checkpoint. One past the last step is the end of the
-// trace, which takes one unless the replay is still at a checkpoint.
-pub spec fn snapshot_at(trace: Trace, placement: Placement, at: Int) -> Snapshot? {
-  if at == trace.steps.size {
-    if (try replayed(trace, placement, at)).is_at_checkpoint { return none }
-    return final_snapshot(trace, placement)
-  }
-
-  if (try trace.steps.get(at)).event is not :checkpoint(_) { return none }
-  snapshot_after(trace, placement, at + 1)
-}
-
-pub spec fn is_checkpoint_of(snapshot: Snapshot, trace: Trace, placement: Placement) -> Bool {
-  any at in 0..=trace.steps.size { identical(snapshot_at(trace, placement, at), snapshot) }
-}
-
-// The heap after the trace's first `count` steps.
-pub spec fn snapshot_after(trace: Trace, placement: Placement, count: Int) -> Snapshot? {
-  (try replayed(trace, placement, count)).snapshot_now()
-}
-
-// The heap as the trace leaves it.
-pub spec fn final_snapshot(trace: Trace, placement: Placement) -> Snapshot? {
-  snapshot_after(trace, placement, trace.steps.size)
-}
-
-// Checkpoints are numbered from 1.
-pub data Checkpoint { number: Int, label: Text, snapshot: Snapshot }

@@ -20,7 +20,7 @@ test "a bad free says why, and an address can be used again" {
 }
 
 test "a block has the site and the line of its own alloc, and not of a refused or an earlier one" {
-  var trace = Trace.new(), replay = Replay.new(each(Placement.all))
+  var trace = trace.Trace.new(), replay = Replay.new(each(Placement.all))
   for line in [
     "alloc 1 8 old", "# note", "alloc 2 8", "free 1", "alloc 1 8 new", "alloc 2 8 late",
   ] {

@@ -1,11 +1,11 @@
 // What's printed: a table with a row for each checkpoint, and then any sections on their sites. The
 // sizes are exact bytes.
 import printf
+import ./checkpoint { Checkpoint }
 import ./figures
 import ./hilbert
 import ./placement { Placement }
 import ./ranking { RowLimit }
-import ./replay { Checkpoint }
 import ./scale { Scale }
 import ./shares
 import ./sites { Sites }

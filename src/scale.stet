@@ -3,9 +3,10 @@ import ./coverage { BytesPerPixel }
 import ./heap { Allocations, Offset, Snapshot }
 import ./hilbert { Order, max_order }
 import ./placement { Placement, alignment }
-import ./replay { Replay, is_checkpoint_of, replayed, snapshot_at }
+import ./replay { Replay }
 import ./sites { Site }
 import ./trace { Trace }
+import ./trace_spec { checkpoint_at, is_checkpoint_of, is_ever_live, replayed }
 
 // Unless it's asked to, a picture grows no larger than 512 by 512.
 const max_default_order = 9
@@ -32,13 +33,6 @@ pub spec fn Extent.holds(self, snapshot: Snapshot) -> Bool {
   snapshot.top() <= @top and snapshot.has_none_older_than(@max_age)
 }
 
-// Some checkpoint has a live block from the site.
-pub spec fn is_ever_live(site: Site, trace: Trace, placement: Placement) -> Bool {
-  any at in 0..=trace.steps.size {
-    snapshot_at(trace, placement, at) is some(snapshot) and snapshot.has_site(site)
-  }
-}
-
 // Replays the trace in silence, to see how much the pictures have to hold.
 pub fn Extent.of(trace: Trace, placement: Placement, marked: Site?) -> Extent {
   claim every snapshot: Snapshot {
@@ -57,17 +51,17 @@ pub fn Extent.of(trace: Trace, placement: Placement, marked: Site?) -> Extent {
   for at, step in trace.steps {
     invariant identical(replayed(trace, placement, at), replay)
     invariant every earlier in 0..at {
-      if snapshot_at(trace, placement, earlier) is some(snapshot) { extent.holds(snapshot) }
+      if checkpoint_at(trace, placement, earlier) is some(snapshot) { extent.holds(snapshot) }
     }
 
     invariant extent.max_age == 0 or any earlier in 0..at {
-      snapshot_at(trace, placement, earlier) is some(snapshot)
+      checkpoint_at(trace, placement, earlier) is some(snapshot)
         and not snapshot.has_none_older_than(extent.max_age - 1)
     }
 
     invariant extent.has_marked
       == (marked is some(site) and any earlier in 0..at {
-        snapshot_at(trace, placement, earlier) is some(snapshot) and snapshot.has_site(site)
+        checkpoint_at(trace, placement, earlier) is some(snapshot) and snapshot.has_site(site)
       })
 
     replay.apply(step) catch _ {}  // The replay that draws the pictures reports each refusal.

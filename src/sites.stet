@@ -1,9 +1,10 @@
-// The names of a trace's allocation sites. Each is kept once, however many allocs give it.
+// The names of a trace's allocation sites. Each is kept once, however many allocs and reallocs give
+// it.
 
 // A site's place among the names, in the order that the trace first gives them.
 pub type Site = Size
 
-// The site of an alloc that names none.
+// The site of an alloc or a realloc that names none.
 pub const unnamed = "(none)"
 
 pub type Sites { names: Set<Text> = Set() }

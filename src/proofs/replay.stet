@@ -1,14 +1,5 @@
-// The replay's own code, in the form that a spec function can call. To a proof, an optional result
-// is none if the call doesn't return.
+// What a realloc is claimed to equal.
 part of replay
-
-fn started(placement: Placement) -> Replay? { Replay.new(placement) }
-
-fn Replay.after(self, step: Step) -> Replay? {
-  var next = copy self
-  next.apply(step) catch _ {}
-  next
-}
 
 // This is none if either is refused.
 fn Replay.after_free_and_alloc(
@@ -23,5 +14,3 @@ fn Replay.after_free_and_alloc(
   next.alloc(to, size, origin) catch _ { return none }
   next
 }
-
-fn Replay.snapshot_now(self) -> Snapshot? { @snapshot() }
