@@ -3,7 +3,7 @@ import cli
 import file_details
 import io
 import system
-import ./checkpoint { Checkpoint }
+import ./checkpoint { Checkpoint, Playback }
 import ./coverage { BytesPerPixel }
 import ./figures
 import ./heap { Snapshot }
@@ -12,12 +12,11 @@ import ./picture
 import ./placement { Placement }
 import ./ppm
 import ./ranking { RowLimit }
-import ./replay { Replay }
 import ./report
 import ./scale { Extent, Scale }
 import ./sites { Site, Sites }
 import ./svg
-import ./trace { BadLine, Trace }
+import ./trace { BadLine, Trace, TraceBuilder }
 import ./trace_spec {
   checkpoint_at, final_heap, heap_after, is_checkpoint_of, is_ever_live, replayed,
 }
@@ -63,19 +62,19 @@ const exit_output_lost: u8 = 3
 type Failure { exit_code: u8, message: Text }
 
 // `each_line` can't say whether the last line had its line feed.
-fn add_lines(edit trace: Trace, take input: io.Reader) {
+fn add_lines(edit builder: TraceBuilder, take input: io.Reader) {
   loop {
     start = input.position()
     line = input.read_until('\n') else return
     has_line_feed = input.position() - start > line.size
-    if not has_line_feed { return trace.add_unended_line(line) }
-    trace.add_line(line)
+    if not has_line_feed { return builder.add_unended_line(line) }
+    builder.add_line(line)
   }
 }
 
 fn read_trace(path: Path?) -> Trace {
-  var trace = Trace.new()
-  add_lines(edit trace, io.reader_or_stdin(path)) catch e {
+  var builder = TraceBuilder.new()
+  add_lines(edit builder, io.reader_or_stdin(path)) catch e {
     message = match e {
       BadLine(bad) => "line {bad.line}: {bad.problem.message}"
       io.Error(error) => "{error}"
@@ -84,7 +83,7 @@ fn read_trace(path: Path?) -> Trace {
     fail Failure { exit_code: exit_bad_input, message }
   }
 
-  trace
+  builder.finish()
 }
 
 fn complain(message: Str) { io.print_error("heapmap: {message}") }
@@ -231,43 +230,34 @@ fn show_checkpoints(
       and identical(final_heap(trace, options.placement), printed.snapshot)
   }
 
-  var replay = Replay.new(options.placement), number = 0, sections = ""
+  var playback = Playback.new(options.placement), sections = ""
   var exit_code: u8 = if trace.unended?.is_skipped == true { exit_refused_lines } else { 0 }
   for at, step in trace.steps {
     // This replay follows the one that chose the scale, so it takes the same snapshots.
-    invariant identical(replayed(trace, options.placement, at), replay)
-    invariant if replay.is_at_checkpoint {
+    invariant identical(replayed(trace, options.placement, at), playback.replay)
+    invariant if playback.replay.is_at_checkpoint {
       last save_picture(checkpoint: drawn) returned _
         and identical(heap_after(trace, options.placement, at), drawn.snapshot)
     }
 
-    invariant if replay.is_at_checkpoint {
+    invariant if playback.replay.is_at_checkpoint {
       last report.row(printed) returned _
         and identical(heap_after(trace, options.placement, at), printed.snapshot)
     }
 
-    replay.apply(step) catch refusal {
+    taken = playback.advance(step) catch refusal {
       complain("line {step.line}: {refusal.message(step.event)}")
       exit_code = exit_refused_lines
+      none
     }
 
-    if step.event is :checkpoint(label) {
-      number += 1
-      checkpoint = Checkpoint { number, label, snapshot: replay.snapshot() }
-      prove identical(checkpoint_at(trace, options.placement, at), checkpoint.snapshot)
-      sections.add(show_checkpoint(checkpoint, trace.sites, chosen, mark, folder, options))
-    }
-  }
-
-  if not replay.is_at_checkpoint {
-    number += 1
-    checkpoint = Checkpoint { number, label: "end of trace", snapshot: replay.snapshot() }
-    prove identical(checkpoint_at(trace, options.placement, trace.steps.size), checkpoint.snapshot)
+    checkpoint = taken else continue
+    prove identical(checkpoint_at(trace, options.placement, at), checkpoint.snapshot)
     sections.add(show_checkpoint(checkpoint, trace.sites, chosen, mark, folder, options))
   }
 
   io.write_stdout(sections)
-  warn_of_old_pictures(picture_path(folder, number + 1, options))
+  warn_of_old_pictures(picture_path(folder, playback.checkpoints + 1, options))
   exit_code
 }
 

@@ -217,8 +217,8 @@ pub fn Replay.apply(edit self, step: Step) {
   // A refused line changes nothing, so it never brings about a checkpoint at the end.
   claim if fails { identical(self, old self) }
 
-  // A checkpoint leaves the heap alone, and any other line that's carried out moves on from it.
-  claim if step.event is :checkpoint(_) {
+  // A checkpoint or the end leaves the heap alone, and any other step that's carried out moves on.
+  claim if step.event is :checkpoint(_) | :end {
     succeeds and identical(self, Replay { ..old self, is_at_checkpoint: true })
   } else {
     fails or not @is_at_checkpoint
@@ -229,8 +229,8 @@ pub fn Replay.apply(edit self, step: Step) {
     :free(address) => @free(address, step.line)
     :realloc(call) =>
       @realloc(call.from, call.to, call.size, Origin { site: call.site, line: step.line })
-    :checkpoint(_) => {}
+    :checkpoint(_) | :end => {}
   }
 
-  @is_at_checkpoint = step.event is :checkpoint(_)
+  @is_at_checkpoint = step.event is :checkpoint(_) | :end
 }

@@ -1,6 +1,7 @@
 import random
 import ./heap { Block, capacity }
 import ./model { Placed, anywhere, classes, model_place, small_classes }
+import ./trace { TraceBuilder }
 
 test "a bad free says why, and an address can be used again" {
   var replay = Replay.new(each(Placement.all))
@@ -20,13 +21,14 @@ test "a bad free says why, and an address can be used again" {
 }
 
 test "a block has the site and the line of its own alloc, and not of a refused or an earlier one" {
-  var trace = trace.Trace.new(), replay = Replay.new(each(Placement.all))
+  var builder = TraceBuilder.new(), replay = Replay.new(each(Placement.all))
   for line in [
     "alloc 1 8 old", "# note", "alloc 2 8", "free 1", "alloc 1 8 new", "alloc 2 8 late",
   ] {
-    trace.add_line(line)
+    builder.add_line(line)
   }
 
+  trace = builder.finish()
   for step in trace.steps {
     replay.apply(step) catch :still_live(_) {}
   }

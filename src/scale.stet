@@ -1,9 +1,9 @@
 // Chooses one scale for all of a run's pictures, so that they can be compared.
+import ./checkpoint { Playback }
 import ./coverage { BytesPerPixel }
 import ./heap { Allocations, Offset, Snapshot }
 import ./hilbert { Order, max_order }
 import ./placement { Placement, alignment }
-import ./replay { Replay }
 import ./sites { Site }
 import ./trace { Trace }
 import ./trace_spec { checkpoint_at, is_checkpoint_of, is_ever_live, replayed }
@@ -47,9 +47,9 @@ pub fn Extent.of(trace: Trace, placement: Placement, marked: Site?) -> Extent {
 
   claim result.has_marked == (marked is some(site) and is_ever_live(site, trace, placement))
 
-  var replay = Replay.new(placement), extent = Extent {}
+  var playback = Playback.new(placement), extent = Extent {}
   for at, step in trace.steps {
-    invariant identical(replayed(trace, placement, at), replay)
+    invariant identical(replayed(trace, placement, at), playback.replay)
     invariant every earlier in 0..at {
       if checkpoint_at(trace, placement, earlier) is some(snapshot) { extent.holds(snapshot) }
     }
@@ -64,11 +64,11 @@ pub fn Extent.of(trace: Trace, placement: Placement, marked: Site?) -> Extent {
         checkpoint_at(trace, placement, earlier) is some(snapshot) and snapshot.has_site(site)
       })
 
-    replay.apply(step) catch _ {}  // The replay that draws the pictures reports each refusal.
-    if step.event is :checkpoint(_) { extent.include(replay.snapshot(), marked) }
+    // The replay that draws the pictures reports each refusal.
+    taken = playback.advance(step) catch _ { none }
+    if taken is some(checkpoint) { extent.include(checkpoint.snapshot, marked) }
   }
 
-  if not replay.is_at_checkpoint { extent.include(replay.snapshot(), marked) }
   extent
 }
 

@@ -11,12 +11,13 @@ pub type Line =
   | realloc(from: Address, to: Address, size: u64, site: Str)
   | checkpoint(label: Str)
 
-// What's kept of a line.
+// What's kept of a line, or the end of the trace.
 pub type Event =
   | alloc(address: Address, size: u64, site: Site)
   | free(address: Address)
   | realloc(Box<Realloc>)  // It's the largest case, and would make every step larger.
   | checkpoint(label: Text)
+  | end
 
 pub data Realloc { from: Address, to: Address, size: u64, site: Site }
 
@@ -119,15 +120,24 @@ pub fn Unended.message(self) -> Str {
 const byte_order_mark = "\u{feff}"
 
 pub type Trace {
-  pub readonly steps: List<Step> = [],
-  pub readonly sites: Sites = Sites.new(),
-  pub readonly unended: Unended? = none,
+  pub readonly steps: List<Step>,
+  pub readonly sites: Sites,
+  pub readonly unended: Unended?,
+}
+  // The end is a step like any other, so that a loop over the steps can't forget it.
+  claim @steps.last()?.event is some(:end)
+
+// The lines that have been read so far.
+pub type TraceBuilder {
+  steps: List<Step> = [],
+  sites: Sites = Sites.new(),
+  unended: Unended? = none,
   lines: Size = 0,
 }
 
-pub fn Trace.new() -> Trace { Trace {} }
+pub fn TraceBuilder.new() -> TraceBuilder { TraceBuilder {} }
 
-pub fn Trace.add_line(edit self, text: [u8]) {
+pub fn TraceBuilder.add_line(edit self, text: [u8]) {
   @lines += 1
   line = if @lines == 1 { text.strip_prefix(byte_order_mark) else text } else { text }
   parsed = parse(line) catch problem { fail BadLine { line: @lines, problem } }
@@ -144,7 +154,7 @@ pub fn Trace.add_line(edit self, text: [u8]) {
 }
 
 // Adds a last line that has no line feed, or skips it if it can't be parsed.
-pub fn Trace.add_unended_line(edit self, text: [u8]) {
+pub fn TraceBuilder.add_unended_line(edit self, text: [u8]) {
   // Whatever is left of the line, it's reported, and costs none of the lines before it.
   claim succeeds and @unended?.line == old @lines + 1
   claim (old @steps).is_prefix_of(@steps)
@@ -153,4 +163,13 @@ pub fn Trace.add_unended_line(edit self, text: [u8]) {
   var is_skipped = false
   @add_line(text) catch _ { is_skipped = true }
   @unended = Unended { line: @lines, is_skipped }
+}
+
+pub fn TraceBuilder.finish(take self) -> Trace {
+  // All that was read is kept, and only the end is added.
+  claim (old @steps).is_prefix_of(result.steps) and result.steps.size == old @steps.size + 1
+  claim identical(result.sites, old @sites) and result.unended == old @unended
+
+  @steps.push(Step { line: @lines, event: :end })
+  Trace { steps: take @steps, sites: take @sites, unended: @unended }
 }

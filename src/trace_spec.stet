@@ -21,25 +21,24 @@ pub spec fn final_heap(trace: Trace, placement: Placement) -> Snapshot? {
   heap_after(trace, placement, trace.steps.size)
 }
 
-// The snapshot that this step takes, if it's a checkpoint. One past the last step is the end of the
-// trace, which takes one unless the replay is still at a checkpoint.
+// The heap that this step's checkpoint shows, if it takes one.
 pub spec fn checkpoint_at(trace: Trace, placement: Placement, at: Int) -> Snapshot? {
-  if at == trace.steps.size {
-    if (try replayed(trace, placement, at)).is_at_checkpoint { return none }
-    return final_heap(trace, placement)
+  takes_one = match (try trace.steps.get(at)).event {
+    :checkpoint(_) => true
+    :end => not (try replayed(trace, placement, at)).is_at_checkpoint
+    else => false
   }
 
-  if (try trace.steps.get(at)).event is not :checkpoint(_) { return none }
-  heap_after(trace, placement, at + 1)
+  if takes_one { heap_after(trace, placement, at + 1) } else { none }
 }
 
 pub spec fn is_checkpoint_of(snapshot: Snapshot, trace: Trace, placement: Placement) -> Bool {
-  any at in 0..=trace.steps.size { identical(checkpoint_at(trace, placement, at), snapshot) }
+  any at in 0..trace.steps.size { identical(checkpoint_at(trace, placement, at), snapshot) }
 }
 
 // Some checkpoint has a live block from the site.
 pub spec fn is_ever_live(site: Site, trace: Trace, placement: Placement) -> Bool {
-  any at in 0..=trace.steps.size {
+  any at in 0..trace.steps.size {
     checkpoint_at(trace, placement, at) is some(snapshot) and snapshot.has_site(site)
   }
 }
