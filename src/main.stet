@@ -105,24 +105,11 @@ fn find_mark(trace: Trace, options: Options) -> Mark? {
   Mark { site, name }
 }
 
-// The replay that finds the scale also finds whether there's anything to mark.
-fn choose_scale(trace: Trace, mark: Mark?, options: Options) -> Scale {
-  claim if succeeds { result.can_show_all(trace, options.placement) }
-
-  // A run that marks a site gets no further unless some picture will show it.
-  claim if succeeds and mark is some(wanted) { is_ever_live(wanted.site, trace, options.placement) }
-
-  // The reddest color is some block's.
-  claim if succeeds and result.max_age > 0 {
-    any snapshot: Snapshot {
-      is_checkpoint_of(snapshot, trace, options.placement)
-        and not snapshot.has_none_older_than(result.max_age - 1)
-    }
-  }
-
-  extent = Extent.of(trace, options.placement, mark?.site)
+fn refuse_unseen_mark(mark: Mark?, extent: Extent) {
   if mark is some(wanted) and not extent.has_marked { fail never_live(wanted.name) }
+}
 
+fn choose_scale(extent: Extent, options: Options) -> Scale {
   order = if options.side is some(side) { order_of(side) } else { none }
   scale.choose(extent, order, options.bytes_per_pixel) catch e {
     side = hilbert.side(e.order)
@@ -134,16 +121,44 @@ fn choose_scale(trace: Trace, mark: Mark?, options: Options) -> Scale {
   }
 }
 
-fn draw(checkpoint: Checkpoint, chosen: Scale, mark: Mark?, options: Options) -> List<u8> {
-  proved require chosen.can_show(checkpoint.snapshot)
+// How a run shows each of its checkpoints.
+data Plan { options: Options, mark: Mark?, scale: Scale, folder: Path }
 
-  painted = if mark?.site is some(site) {
-    picture.paint_marked(checkpoint.snapshot, chosen, site)
-  } else {
-    picture.paint(checkpoint.snapshot, chosen)
+// Replays the trace in silence, so that a mark or a scale that doesn't suit it is refused before
+// anything is printed or saved.
+fn plan_or_refuse(trace: Trace, options: Options) -> Plan {
+  claim if succeeds { result.scale.can_show_all(trace, options.placement) }
+
+  // A run that marks a site gets no further unless some picture will show it.
+  claim if succeeds and result.mark is some(wanted) {
+    is_ever_live(wanted.site, trace, options.placement)
   }
 
-  match options.format {
+  // The reddest color is some block's.
+  claim if succeeds and result.scale.max_age > 0 {
+    any snapshot: Snapshot {
+      is_checkpoint_of(snapshot, trace, options.placement)
+        and not snapshot.has_none_older_than(result.scale.max_age - 1)
+    }
+  }
+
+  mark = find_mark(trace, options)
+  extent = Extent.of(trace, options.placement, mark?.site)
+  refuse_unseen_mark(mark, extent)
+  folder: Path = if options.out is some(out) { out.path() } else { "maps" }
+  Plan { options, mark, scale: choose_scale(extent, options), folder }
+}
+
+fn Plan.draw(self, checkpoint: Checkpoint) -> List<u8> {
+  proved require @scale.can_show(checkpoint.snapshot)
+
+  painted = if @mark?.site is some(site) {
+    picture.paint_marked(checkpoint.snapshot, @scale, site)
+  } else {
+    picture.paint(checkpoint.snapshot, @scale)
+  }
+
+  match @options.format {
     :ppm => ppm.encode(painted)
     :svg => {
       title = if checkpoint.label.is_empty() {
@@ -152,48 +167,35 @@ fn draw(checkpoint: Checkpoint, chosen: Scale, mark: Mark?, options: Options) ->
         "Checkpoint {checkpoint.number}: {checkpoint.label}"
       }
 
-      subtitle = report.settings(options.placement, chosen)
+      subtitle = report.settings(@options.placement, @scale)
       found = figures.of(checkpoint.snapshot)
-      svg.encode(painted, title, subtitle, found, chosen, mark?.name).into_bytes()
+      svg.encode(painted, title, subtitle, found, @scale, @mark?.name).into_bytes()
     }
   }
 }
 
-fn picture_path(folder: Path, number: Int, options: Options) -> Path {
-  "{folder}/{options.placement.title}-{number.zero_pad(4)}.{options.format.name}"
+fn Plan.picture_path(self, number: Int) -> Path {
+  "{@folder}/{@options.placement.title}-{number.zero_pad(4)}.{@options.format.name}"
 }
 
-fn save_picture(
-  checkpoint: Checkpoint,
-  chosen: Scale,
-  mark: Mark?,
-  folder: Path,
-  options: Options,
-) {
-  proved require chosen.can_show(checkpoint.snapshot)
+fn Plan.save_picture(self, checkpoint: Checkpoint) {
+  proved require @scale.can_show(checkpoint.snapshot)
 
-  path = picture_path(folder, checkpoint.number, options)
-  if options.trace.path() is some(input) and io.is_same_file(input, path) {
+  path = @picture_path(checkpoint.number)
+  if @options.trace.path() is some(input) and io.is_same_file(input, path) {
     fail Failure { exit_code: exit_bad_input, message: "a picture would overwrite the trace" }
   }
 
-  io.save(path, draw(checkpoint, chosen, mark, options), durable: false)
+  io.save(path, @draw(checkpoint), durable: false)
 }
 
 // Saves the picture and prints the row. Returns any section on its sites, which follows the table.
-fn show_checkpoint(
-  checkpoint: Checkpoint,
-  sites: Sites,
-  chosen: Scale,
-  mark: Mark?,
-  folder: Path,
-  options: Options,
-) -> Text {
-  proved require chosen.can_show(checkpoint.snapshot)
+fn Plan.show_checkpoint(self, checkpoint: Checkpoint, sites: Sites) -> Text {
+  proved require @scale.can_show(checkpoint.snapshot)
 
-  save_picture(checkpoint, chosen, mark, folder, options)
+  @save_picture(checkpoint)
   io.write_stdout(report.row(checkpoint))
-  limit = options.sites else return ""
+  limit = @options.sites else return ""
   report.sites_section(checkpoint, sites, limit)
 }
 
@@ -210,39 +212,34 @@ fn warn_of_old_pictures(next: Path) {
 }
 
 // Replays the trace again, and shows each checkpoint. Returns the exit code.
-fn show_checkpoints(
-  trace: Trace,
-  chosen: Scale,
-  mark: Mark?,
-  folder: Path,
-  options: Options,
-) -> u8 {
-  proved require chosen.can_show_all(trace, options.placement)
+fn Plan.show_checkpoints(self, trace: Trace) -> u8 {
+  spec placement = @options.placement
+  proved require @scale.can_show_all(trace, placement)
 
   // The last picture and the last row are of the heap as the trace leaves it.
   claim if succeeds {
-    last save_picture(checkpoint: drawn) returned _
-      and identical(final_heap(trace, options.placement), drawn.snapshot)
+    last Plan.save_picture(checkpoint: drawn) returned _
+      and identical(final_heap(trace, placement), drawn.snapshot)
   }
 
   claim if succeeds {
     last report.row(printed) returned _
-      and identical(final_heap(trace, options.placement), printed.snapshot)
+      and identical(final_heap(trace, placement), printed.snapshot)
   }
 
-  var playback = Playback.new(options.placement), sections = ""
+  var playback = Playback.new(@options.placement), sections = ""
   var exit_code: u8 = if trace.unended?.is_skipped == true { exit_refused_lines } else { 0 }
   for at, step in trace.steps {
     // This replay follows the one that chose the scale, so it takes the same snapshots.
-    invariant identical(replayed(trace, options.placement, at), playback.replay)
+    invariant identical(replayed(trace, placement, at), playback.replay)
     invariant if playback.replay.is_at_checkpoint {
-      last save_picture(checkpoint: drawn) returned _
-        and identical(heap_after(trace, options.placement, at), drawn.snapshot)
+      last Plan.save_picture(checkpoint: drawn) returned _
+        and identical(heap_after(trace, placement, at), drawn.snapshot)
     }
 
     invariant if playback.replay.is_at_checkpoint {
       last report.row(printed) returned _
-        and identical(heap_after(trace, options.placement, at), printed.snapshot)
+        and identical(heap_after(trace, placement, at), printed.snapshot)
     }
 
     taken = playback.advance(step) catch refusal {
@@ -252,12 +249,12 @@ fn show_checkpoints(
     }
 
     checkpoint = taken else continue
-    prove identical(checkpoint_at(trace, options.placement, at), checkpoint.snapshot)
-    sections.add(show_checkpoint(checkpoint, trace.sites, chosen, mark, folder, options))
+    prove identical(checkpoint_at(trace, placement, at), checkpoint.snapshot)
+    sections.add(@show_checkpoint(checkpoint, trace.sites))
   }
 
   io.write_stdout(sections)
-  warn_of_old_pictures(picture_path(folder, playback.checkpoints + 1, options))
+  warn_of_old_pictures(@picture_path(playback.checkpoints + 1))
   exit_code
 }
 
@@ -265,13 +262,11 @@ fn run(options: Options) -> u8 {
   trace = read_trace(options.trace.path())
   if trace.unended is some(last) { complain("line {last.line}: {last.message()}") }
 
-  mark = find_mark(trace, options)
-  chosen = choose_scale(trace, mark, options)
-  folder: Path = if options.out is some(out) { out.path() } else { "maps" }
+  plan = plan_or_refuse(trace, options)
   {
-    io.make_folders(folder)
-    io.write_stdout(report.header(options.placement, chosen))
-    show_checkpoints(trace, chosen, mark, folder, options)
+    io.make_folders(plan.folder)
+    io.write_stdout(report.header(options.placement, plan.scale))
+    plan.show_checkpoints(trace)
   } catch io.Error(e) {
     fail Failure { exit_code: exit_output_lost, message: "{e}" }
   }
