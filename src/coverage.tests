@@ -1,15 +1,14 @@
-import ./heap { SimulatedHeap }
-import ./model { anywhere }
+import ./sample_heaps { block_at, snapshot_of }
 
 type Small = Int where 0 <= it <= 20
 
 // Each piece is the gap below a block, its size less one, and when it was born.
 test "the cells are those found a byte at a time" (pieces: List<(Small, Small, Small)>, n: Small) {
   scale = n + 1
-  var simulated = SimulatedHeap.new(), owners = List<Int?>()
+  var blocks = List<Block>(), owners = List<Int?>()
   for (gap, extra, born) in pieces {
     owners.grow_by(gap, none)
-    simulated.add(Block { start: owners.size, size: extra + 1, asked: 0, born, origin: anywhere })
+    blocks.push(block_at(owners.size, extra + 1, asked: 0, born: born))
     owners.grow_by(extra + 1, born)
   }
 
@@ -21,12 +20,10 @@ test "the cells are those found a byte at a time" (pieces: List<(Small, Small, S
     Cell { live_bytes: births.size, oldest: births.min() else 0 }
   })
 
-  expect cells_of(simulated.snapshot(20), positions, scale) == expected
+  expect cells_of(snapshot_of(blocks, now: 20), positions, scale) == expected
 }
 
 test "a block can fill the address space" {
-  var simulated = SimulatedHeap.new()
-  simulated.add(Block { start: 0, size: capacity, asked: 0, born: 1, origin: anywhere })
-  expect cells_of(simulated.snapshot(1), 2, capacity)
+  expect cells_of(snapshot_of([block_at(0, capacity, asked: 0)]), 2, capacity)
     == [Cell { live_bytes: capacity, oldest: 1 }, Cell {}]
 }

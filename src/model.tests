@@ -1,10 +1,7 @@
 // A slow model of placement, which keeps only the live blocks and searches among them.
-import ./heap { Block, Origin }
+import ./heap { Block }
 import ./placement { Placement }
 import ./trace { Address }
-
-// For the tests that don't care where a block came from.
-pub const anywhere = Origin { site: 0, line: 1 }
 
 pub data Placed { address: Address, block: Block, slab: Int? }
 
@@ -45,12 +42,13 @@ fn model_class_place(live: [Placed], size: Int) -> (Int, Int?) {
   (start, if size <= 4096 { start } else { none })
 }
 
-// The classes that have slabs, and the first few that take whole pages.
+// The classes that have slabs.
 pub const small_classes = [
   16, 32, 48, 64, 80, 96, 112, 128, 160, 192, 224, 256, 320, 384, 448, 512, 640, 768, 896, 1024,
   1280, 1536, 1792, 2048, 2560, 3072, 3584, 4096,
 ]
 
+// Those, and the first few that take whole pages.
 pub const classes: List<Int> = small_classes[..] + [8192, 12_288, 16_384, 20_480]
 
 pub fn model_place(placement: Placement, live: [Placed], asked: Int) -> (Int, Int, Int?) {

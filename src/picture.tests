@@ -1,5 +1,4 @@
-import ./heap { Block, Origin, SimulatedHeap }
-import ./model { anywhere }
+import ./sample_heaps { block_at, snapshot_of }
 
 // At 16 bytes to a pixel, the curve's positions are these:
 //    0  1 14 15
@@ -7,12 +6,14 @@ import ./model { anywhere }
 //    4  7  8 11
 //    5  6  9 10
 test "blocks follow the curve, and a shared pixel shows its oldest block and how full it is" {
-  var simulated = SimulatedHeap.new()
-  for (start, size, born) in [(0, 48, 1), (80, 24, 10), (104, 8, 9), (143, 2, 10), (160, 12, 6)] {
-    simulated.add(Block { start, size, asked: size, born, origin: anywhere })
-  }
-
-  picture = paint(simulated.snapshot(10), Scale { order: 2, bytes_per_pixel: 16, max_age: 9 })
+  blocks = [
+    block_at(0, 48, born: 1),
+    block_at(80, 24, born: 10),
+    block_at(104, 8, born: 9),
+    block_at(143, 2, born: 10),
+    block_at(160, 12, born: 6),
+  ]
+  picture = paint(snapshot_of(blocks, now: 10), Scale { order: 2, bytes_per_pixel: 16, max_age: 9 })
   expect picture.rows == [
     [:live(63, 3), :live(63, 3), :above_top, :above_top],
     [:gap, :live(63, 3), :above_top, :above_top],
@@ -22,12 +23,13 @@ test "blocks follow the curve, and a shared pixel shows its oldest block and how
 }
 
 test "a marked site's pixels are full, and have its own oldest block's age" {
-  var simulated = SimulatedHeap.new()
-  for (start, size, born, site) in [(0, 4, 1, 0), (4, 4, 10, 1), (8, 9, 9, 1), (20, 13, 1, 0)] {
-    simulated.add(Block { start, size, asked: size, born, origin: Origin { site, line: 1 } })
-  }
-
-  snapshot = simulated.snapshot(10)
+  blocks = [
+    block_at(0, 4, born: 1, site: 0),
+    block_at(4, 4, born: 10, site: 1),
+    block_at(8, 9, born: 9, site: 1),
+    block_at(20, 13, born: 1, site: 0),
+  ]
+  snapshot = snapshot_of(blocks, now: 10)
   scale = Scale { order: 1, bytes_per_pixel: 16, max_age: 9 }
   expect paint_marked(snapshot, scale, 1).rows
     == [[:live(21, 3), :above_top], [:live(21, 3), :other_site]]
@@ -40,7 +42,6 @@ test "a marked site's pixels are full, and have its own oldest block's age" {
 }
 
 test "an empty heap is all above the top" {
-  picture =
-    paint(SimulatedHeap.new().snapshot(0), Scale { order: 0, bytes_per_pixel: 1, max_age: 0 })
+  picture = paint(snapshot_of([], now: 0), Scale { order: 0, bytes_per_pixel: 1, max_age: 0 })
   expect picture.rows == [[:above_top]]
 }

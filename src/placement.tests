@@ -1,5 +1,5 @@
 import random
-import ./model { anywhere }
+import ./sample_heaps { anywhere }
 
 // All but 64 KiB of the address space is one block, so that the others soon run out of room.
 test "there's said to be room without a block just when releasing it makes room" (

@@ -1,6 +1,7 @@
 import random
-import ./heap { Block, capacity }
-import ./model { Placed, anywhere, classes, model_place, small_classes }
+import ./heap { capacity }
+import ./model { Placed, classes, model_place, small_classes }
+import ./sample_heaps { anywhere, block_at }
 import ./trace { TraceBuilder }
 
 test "a bad free says why, and an address can be used again" {
@@ -14,8 +15,7 @@ test "a bad free says why, and an address can be used again" {
 
   // The refused lines didn't age anything.
   replay.alloc(0xa0, 0, anywhere)
-  expect replay.snapshot().blocks
-    == [Block { start: 0, size: 16, asked: 0, born: 2, origin: anywhere }]
+  expect replay.snapshot().blocks == [block_at(0, 16, asked: 0, born: 2)]
   replay.free(0xa0, 8)
   expect replay.free(0xa0, 9) fails :already_freed(0xa0, 8)
 }
@@ -48,8 +48,7 @@ test "a request with no room is refused, and leaves nothing behind" {
   replay.free(1, 4)
   replay.alloc(2, u64(capacity), anywhere)
   expect replay.alloc(3, 0, anywhere) fails :no_room(0)
-  expect replay.snapshot().blocks
-    == [Block { start: 0, size: capacity, asked: capacity, born: 2, origin: anywhere }]
+  expect replay.snapshot().blocks == [block_at(0, capacity, born: 2)]
 }
 
 test "with the address space all but full, a request gets whatever room there is for it" {
@@ -79,7 +78,7 @@ test "a realloc frees its old address on its own line, and is one allocation" {
   origin = Origin { site: 7, line: 2 }
   replay.alloc(1, 100, anywhere)
   replay.realloc(1, 2, 20, origin)
-  expect replay.snapshot().blocks == [Block { start: 0, size: 32, asked: 20, born: 2, origin }]
+  expect replay.snapshot().blocks == [block_at(0, 32, asked: 20, born: 2, site: 7, line: 2)]
   expect replay.snapshot().now == 2
   expect replay.free(1, 3) fails :already_freed(1, 2)
 
@@ -144,12 +143,7 @@ fn Comparison.alloc(edit self, address: Address, asked: Int) {
 fn Comparison.place(edit self, address: Address, asked: Int) {
   @born += 1
   (start, size, slab) = model_place(@placement, @live, asked)
-  @live.push(Placed {
-    address,
-    block: Block { start, size, asked, born: @born, origin: anywhere },
-    slab,
-  })
-
+  @live.push(Placed { address, block: block_at(start, size, asked, @born), slab })
   expect @replay.starts.get(address) == start
 }
 

@@ -1,5 +1,5 @@
-import ./heap { Block, SimulatedHeap, capacity }
-import ./model { anywhere }
+import ./heap { capacity }
+import ./sample_heaps { block_at, snapshot_of }
 
 // Returns the picture's side and its bytes per pixel.
 fn chosen(top: Offset, order: Order? = none, bytes_per_pixel: BytesPerPixel? = none) -> (Int, Int) {
@@ -23,11 +23,9 @@ expect chosen(1616, order: 2, bytes_per_pixel: 100) fails DoesNotFit { top: 1616
 expect chosen((1 << 24) + 16, bytes_per_pixel: 1) fails DoesNotFit { order: 12, .. }
 
 test "the extent outlasts the blocks that set it" {
-  var simulated = SimulatedHeap.new(), extent = Extent {}
-  simulated.add(Block { start: 0, size: 16, asked: 16, born: 9, origin: anywhere })
-  simulated.add(Block { start: 64, size: 16, asked: 16, born: 3, origin: anywhere })
-  extent.include(simulated.snapshot(10), none)
-  _ = simulated.remove(64)
-  extent.include(simulated.snapshot(11), none)
+  (low, high) = (block_at(0, 16, born: 9), block_at(64, 16, born: 3))
+  var extent = Extent {}
+  extent.include(snapshot_of([low, high], now: 10), none)
+  extent.include(snapshot_of([low], now: 11), none)
   expect extent == Extent { top: 80, max_age: 7 }
 }

@@ -1,26 +1,17 @@
-import ./heap { Origin, SimulatedHeap, capacity }
-
-// Each block is its start, its size and its site. It asked for one byte less than it has, and its
-// line is its place in the list, from 1.
-fn snapshot_of(blocks: [(Offset, Offset, Site)]) -> Snapshot {
-  var simulated = SimulatedHeap.new()
-  for at, (start, size, site) in blocks {
-    simulated.add(Block {
-      start,
-      size,
-      asked: size - 1,
-      born: 1,
-      origin: Origin { site, line: at + 1 },
-    })
-  }
-
-  simulated.snapshot(1)
-}
+import ./heap { capacity }
+import ./sample_heaps { block_at, snapshot_of }
 
 expect of(snapshot_of([]), Set()).is_empty()
 
 test "a free run is charged to the block above it, and the lowest block wins a tie" {
-  snapshot = snapshot_of([(96, 16, 7), (32, 16, 7), (48, 16, 8), (112, 32, 9), (160, 16, 7)])
+  snapshot = snapshot_of([
+    block_at(96, 16, asked: 15, site: 7, line: 1),
+    block_at(32, 16, asked: 15, site: 7, line: 2),
+    block_at(48, 16, asked: 15, site: 8, line: 3),
+    block_at(112, 32, asked: 31, site: 9, line: 4),
+    block_at(160, 16, asked: 15, site: 7, line: 5),
+  ])
+
   seven = Share {
     owner: :site(7),
     pins: 80,
@@ -42,9 +33,14 @@ test "a free run is charged to the block above it, and the lowest block wins a t
 }
 
 test "a block that fills the address space owns all of its pages but a shared one" {
-  expect own_pages(snapshot_of([(0, capacity, 0)]), Set())[:site(0)] == capacity
+  whole = block_at(0, capacity, asked: capacity - 1, site: 0)
+  expect own_pages(snapshot_of([whole]), Set())[:site(0)] == capacity
 
-  snapshot = snapshot_of([(0, 16, 1), (16, capacity - 16, 0)])
+  snapshot = snapshot_of([
+    block_at(0, 16, asked: 15, site: 1),
+    block_at(16, capacity - 16, asked: capacity - 17, site: 0),
+  ])
+
   expect own_pages(snapshot, Set()).values() == [0, capacity - 4096]
   expect own_pages(snapshot, Set.of([0, 1])).values() == [capacity]
 }
@@ -58,11 +54,11 @@ test "own pages are those found a page at a time" (
   pieces: List<(Quarters, Quarters, Bool, FewSites)>,
   merged: List<FewSites>,
 ) {
-  var blocks = List<(Offset, Offset, Site)>(), end = 0
+  var blocks = List<Block>(), end = 0
   for (gap, quarters, has_extra_byte, site) in pieces {
     start = if gap < 5 { end } else { end.round_up(1024) + (gap - 5) * 1024 }
     end = start + max(quarters * 1024 + if has_extra_byte { 1 } else { 0 }, 1)
-    blocks.push((start, end - start, site))
+    blocks.push(block_at(start, end - start, asked: end - start - 1, site: site))
   }
 
   snapshot = snapshot_of(blocks)

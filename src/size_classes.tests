@@ -1,10 +1,8 @@
+import ./model
+
 test "a request gets the smallest class that holds it" {
-  classes = [
-    16, 32, 48, 64, 80, 96, 112, 128, 160, 192, 224, 256, 320, 384, 448, 512, 640, 768, 896, 1024,
-    1280, 1536, 1792, 2048, 2560, 3072, 3584, 4096, 8192, 12_288,
-  ]
   for asked in 0..=12_288 {
-    expect class_size(asked) == classes.first_where(size => size >= asked)
+    expect class_size(asked) == model.classes.first_where(size => size >= asked)
   }
 }
 

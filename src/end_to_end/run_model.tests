@@ -1,7 +1,7 @@
 // A slow model of a whole run, which works out what should become of a random trace.
-import ../heap { Block, Origin }
 import ../model { Placed, model_place }
 import ../placement { Placement }
+import ../sample_heaps { block_at }
 import ./byte_model { Seen, seen_now }
 import ./random_trace { Line, Request, too_large }
 
@@ -51,8 +51,7 @@ fn Model.alloc(edit self, to: u64, request: Request, line: Int) {
   if alloc_refusal(@live, to, request) is some(reason) { return @refuse(line, reason) }
   @born += 1
   (start, size, slab) = model_place(@placement, @live, request.size)
-  origin = Origin { site: request.site, line }
-  block = Block { start, size, asked: request.size, born: @born, origin }
+  block = block_at(start, size, asked: request.size, born: @born, site: request.site, line: line)
   @live.push(Placed { address: to, block, slab })
   @needs_checkpoint = true
 }
