@@ -1,5 +1,6 @@
 // Works out which curve positions the live blocks cover.
-import ./heap { Allocations, Block, Offset, Snapshot, capacity }
+import ./heap { Allocations, Block, Snapshot }
+import ./span { Offset, capacity }
 
 pub type BytesPerPixel = Int where 1 <= it <= capacity
 

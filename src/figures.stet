@@ -1,5 +1,6 @@
 // The numbers that are printed for a checkpoint.
-import ./heap { Block, Offset, Snapshot }
+import ./heap { Block, Snapshot }
+import ./span { Offset }
 
 // A free run is a stretch below the top of the heap with no live block in it, taken as far as it
 // goes. `live` is the bytes that were asked for, and `padding` is the rest of their blocks.

@@ -2,8 +2,7 @@
 part proofs/free_space
 
 import ./gaps { Fit, Gaps }
-import ./heap { Offset, capacity }
-import ./span { Span, has_room }
+import ./span { Offset, Span, capacity, has_room }
 
 // Everything from `top` up is free. `taken` is what has been reserved and not yet released.
 pub type FreeSpace {

@@ -3,8 +3,7 @@
 // It's a treap, ordered by size and then by address, so the best fit is the first gap that's large
 // enough. Each node also knows the lowest address in its subtree, which gives the first fit.
 import splitmix
-import ./heap { Offset, capacity }
-import ./span { Span }
+import ./span { Offset, Span, capacity }
 
 pub type GapTree = empty | node(Node)
 
@@ -20,10 +19,10 @@ pub spec fn GapTree.is_valid(self) -> Bool {
   node.left.is_valid()
     and node.right.is_valid()
     and (every gap: Span {
-      if node.left.has(gap) { gap.is_before(node.gap) }
+      if node.left.has(gap) { gap.is_before_by_size(node.gap) }
     })
     and (every gap: Span {
-      if node.right.has(gap) { node.gap.is_before(gap) }
+      if node.right.has(gap) { node.gap.is_before_by_size(gap) }
     })
     and node.lowest == min(node.gap.start, min(node.left.lowest(), node.right.lowest()))
 }
@@ -63,16 +62,16 @@ fn split(take tree: GapTree, gap: Span) -> (GapTree, GapTree) {
   proved require tree.is_valid()
   claim result.0.is_valid() and result.1.is_valid()
   claim every other: Span {
-    result.0.has(other) == (tree.has(other) and other.is_before(gap))
+    result.0.has(other) == (tree.has(other) and other.is_before_by_size(gap))
   }
 
   claim every other: Span {
-    result.1.has(other) == (tree.has(other) and not other.is_before(gap))
+    result.1.has(other) == (tree.has(other) and not other.is_before_by_size(gap))
   }
 
   var rest = tree
   :node(node) = edit rest else return (:empty, :empty)
-  if node.gap.is_before(gap) {
+  if node.gap.is_before_by_size(gap) {
     (before, after) = split(replace(edit node.right, :empty), gap)
     node.right = before
     node.update_lowest()
@@ -90,7 +89,7 @@ fn GapTree.append(edit self, take later: GapTree) {
   proved require @is_valid() and later.is_valid()
   proved require every a: Span {
     every b: Span {
-      if @has(a) and later.has(b) { a.is_before(b) }
+      if @has(a) and later.has(b) { a.is_before_by_size(b) }
     }
   }
 
@@ -117,7 +116,7 @@ pub fn GapTree.add(edit self, gap: Span) {
   claim every other: Span { @has(other) == (other == gap or (old self).has(other)) }
 
   if edit self is :node(node) and priority(node.gap) >= priority(gap) {
-    if gap.is_before(node.gap) { node.left.add(gap) } else { node.right.add(gap) }
+    if gap.is_before_by_size(node.gap) { node.left.add(gap) } else { node.right.add(gap) }
     node.lowest = min(node.lowest, gap.start)
     return
   }
@@ -141,7 +140,7 @@ pub fn GapTree.remove(edit self, gap: Span) {
     return
   }
 
-  if gap.is_before(node.gap) { node.left.remove(gap) } else { node.right.remove(gap) }
+  if gap.is_before_by_size(node.gap) { node.left.remove(gap) } else { node.right.remove(gap) }
   if node.lowest == gap.start { node.update_lowest() }
 }
 
@@ -167,7 +166,7 @@ pub fn GapTree.first_fit(self, size: Offset) -> Offset? {
 
 pub spec fn GapTree.is_best_fit(self, best: Span, size: Offset) -> Bool {
   @has(best) and best.size >= size and every gap: Span {
-    if @has(gap) and gap.size >= size { not gap.is_before(best) }
+    if @has(gap) and gap.size >= size { not gap.is_before_by_size(best) }
   }
 }
 

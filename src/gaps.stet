@@ -1,7 +1,6 @@
 // A set of free gaps, which can be looked up by size or by either end.
 import ./gap_tree { GapTree }
-import ./heap { Offset }
-import ./span { Span }
+import ./span { Offset, Span }
 
 pub type Fit = first | best
 

@@ -1,12 +1,7 @@
 // The live blocks of the simulated heap, which starts at address 0.
 import sorted
 import ./sites { Site }
-import ./span { Span }
-
-// The address space. It's far more than any machine has, and leaves room for sums in an Int.
-pub const capacity = 1 << 60
-
-pub type Offset = Int where 0 <= it <= capacity
+import ./span { Offset, Span, capacity }
 
 // A number of allocations, which is how time is told. A trace is a List, so it can't have more.
 pub type Allocations = Int where 0 <= it <= 1 << 48

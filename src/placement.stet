@@ -1,9 +1,9 @@
 // Chooses each block's size and place.
 import ./free_space { FreeSpace }
 import ./gaps { Fit }
-import ./heap { Allocations, Block, Offset, Origin, capacity }
+import ./heap { Allocations, Block, Origin }
 import ./size_classes { SizeClasses, class_size }
-import ./span { Span, has_room }
+import ./span { Offset, Span, capacity, has_room }
 
 pub table Placement | title: Str {
   first_fit         | "first-fit"

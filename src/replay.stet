@@ -2,10 +2,10 @@
 part proofs/replay
 
 import sorted
-import ./heap { Allocations, Offset, Origin, SimulatedHeap, Snapshot }
+import ./heap { Allocations, Origin, SimulatedHeap, Snapshot }
 import ./placement { Allocator, Placement, max_slack }
 import ./refusal { Refusal }
-import ./span { Span }
+import ./span { Offset, Span }
 import ./trace { Address, Step }
 
 pub type Replay {

@@ -1,7 +1,7 @@
 import random
-import ./heap { capacity }
 import ./model { Placed, classes, model_place, small_classes }
 import ./sample_heaps { anywhere, block_at }
+import ./span { capacity }
 import ./trace { TraceBuilder }
 
 test "a bad free says why, and an address can be used again" {

@@ -1,6 +1,7 @@
 // Builds blocks and heaps by hand, for the tests that need no replay.
-import ./heap { Allocations, Block, Offset, Origin, SimulatedHeap, Snapshot }
+import ./heap { Allocations, Block, Origin, SimulatedHeap, Snapshot }
 import ./sites { Site }
+import ./span { Offset }
 
 // For the tests that don't care where a block came from.
 pub const anywhere = Origin { site: 0, line: 1 }

@@ -1,10 +1,11 @@
 // Chooses one scale for all of a run's pictures, so that they can be compared.
 import ./checkpoint { Playback }
 import ./coverage { BytesPerPixel }
-import ./heap { Allocations, Offset, Snapshot }
+import ./heap { Allocations, Snapshot }
 import ./hilbert { Order, max_order }
 import ./placement { Placement, alignment }
 import ./sites { Site }
+import ./span { Offset }
 import ./trace { Trace }
 import ./trace_spec { checkpoint_at, is_checkpoint_of, is_ever_live, replayed }
 

@@ -1,5 +1,5 @@
-import ./heap { capacity }
 import ./sample_heaps { block_at, snapshot_of }
+import ./span { capacity }
 
 // Returns the picture's side and its bytes per pixel.
 fn chosen(top: Offset, order: Order? = none, bytes_per_pixel: BytesPerPixel? = none) -> (Int, Int) {

@@ -2,8 +2,9 @@
 part proofs/shares
 
 import ./figures { gap_below }
-import ./heap { Block, Offset, Snapshot }
+import ./heap { Block, Snapshot }
 import ./sites { Site }
+import ./span { Offset, page_size }
 
 // Whom a block is counted for. The sites that are left over count as one.
 pub type Owner = site(Site) | left_over
@@ -133,8 +134,8 @@ pub fn of(snapshot: Snapshot, left_over: Set<Site>) -> List<Share> {
   shares.values()
 }
 
-const page_size = 4096
-
+// The claims spell out the size of a page as README.md gives it, so that they check `page_size`
+// too.
 spec fn touches(block: Block, page: Int) -> Bool {
   block.start < (page + 1) * 4096 and page * 4096 < block.end()
 }

@@ -1,5 +1,5 @@
-import ./heap { capacity }
 import ./sample_heaps { block_at, snapshot_of }
+import ./span { capacity }
 
 expect of(snapshot_of([]), Set()).is_empty()
 

@@ -4,9 +4,8 @@ part proofs/size_classes
 
 import sorted
 import ./free_space { FreeSpace }
-import ./heap { Offset }
-import ./slab { Slab, SmallClass, page_size, slab_size }
-import ./span { Span, has_room }
+import ./slab { Slab, SmallClass, slab_size }
+import ./span { Offset, Span, has_room, page_size }
 
 // The classes go up by 16 to 128, and then by four steps to each doubling, as far as a page.
 pub fn class_size(asked: Offset) -> Offset {

@@ -1,9 +1,8 @@
 // A few pages that are cut into slots of one size.
 part proofs/slab
 
-import ./span { Span }
+import ./span { Span, page_size }
 
-pub const page_size = 4096
 pub const slab_size = 4 * page_size
 
 pub type SmallClass = Int where 1 <= it <= page_size

@@ -1,12 +1,23 @@
-// A stretch of the address space, which may be a gap, a slab or a block.
-import ./heap { Offset, capacity }
+// The address space, and stretches of it, such as a gap, a slab or a block's bytes.
+
+// The size of the address space. It's far more than any machine has, and leaves room for sums in an
+// Int.
+pub const capacity = 1 << 60
+
+pub type Offset = Int where 0 <= it <= capacity
+
+// The system's page. Size classes take memory in whole pages, and `--sites` counts the pages that
+// the system could take back, so the two have to agree.
+pub const page_size = 4096
 
 pub data Span { start: Offset, size: Offset } where size > 0 and start + size <= capacity
 
 pub fn Span.end(self) -> Offset { @start + @size }
 
 // The order of best fit: by size, and then by address.
-pub fn Span.is_before(self, other: Span) -> Bool { (@size, @start) < (other.size, other.start) }
+pub fn Span.is_before_by_size(self, other: Span) -> Bool {
+  (@size, @start) < (other.size, other.start)
+}
 
 pub spec fn Span.has(self, byte: Int) -> Bool { @start <= byte < @end() }
 

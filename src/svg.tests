@@ -1,5 +1,5 @@
 import random
-import ./heap { capacity }
+import ./span { capacity }
 
 const some_figures = Figures {
   top: 5120,
