@@ -9,14 +9,15 @@ pub data Cell { live_bytes: Int = 0, oldest: Allocations = 0 }
 
 // Position n stands for the bytes from n * scale up to (n + 1) * scale.
 pub spec fn covers(block: Block, position: Int, scale: BytesPerPixel) -> Bool {
-  block.start < (position + 1) * scale and position * scale < block.start + block.size
+  block.span.start < (position + 1) * scale
+    and position * scale < block.span.start + block.span.size
 }
 
 // How many of the block's bytes are at this position.
 pub spec fn bytes_at(block: Block, position: Int, scale: BytesPerPixel) -> Int {
   claim result >= 0 and (result > 0) == covers(block, position, scale)
 
-  max(min(block.end(), (position + 1) * scale) - max(block.start, position * scale), 0)
+  max(min(block.span.end(), (position + 1) * scale) - max(block.span.start, position * scale), 0)
 }
 
 pub spec fn live_bytes_at(blocks: [Block], position: Int, scale: BytesPerPixel) -> Int {
@@ -61,7 +62,8 @@ pub fn cells_of(snapshot: Snapshot, positions: Size, scale: BytesPerPixel) -> Li
     invariant every position, cell in cells {
       cell.live_bytes <= scale
         and (cell.live_bytes == 0
-          or (done > 0 and position * scale + cell.live_bytes <= snapshot.blocks[done - 1].end()))
+          or (done > 0
+            and position * scale + cell.live_bytes <= snapshot.blocks[done - 1].span.end()))
     }
 
     add_block(edit cells, block, scale)
@@ -71,7 +73,7 @@ pub fn cells_of(snapshot: Snapshot, positions: Size, scale: BytesPerPixel) -> Li
 }
 
 fn add_block(edit cells: [Cell], block: Block, scale: BytesPerPixel) {
-  proved require block.end() <= cells.size * scale
+  proved require block.span.end() <= cells.size * scale
   proved require every cell in cells { 0 <= cell.live_bytes <= scale }
   claim never panics
   claim every position, cell in cells {
@@ -85,19 +87,20 @@ fn add_block(edit cells: [Cell], block: Block, scale: BytesPerPixel) {
     }
   }
 
-  for position in block.start / scale..block.end().ceil_div(scale) {
+  for position in block.span.start / scale..block.span.end().ceil_div(scale) {
     edit cell = cells[position]
     if cell.live_bytes == 0 or block.born < cell.oldest { cell.oldest = block.born }
-    cell.live_bytes += min(block.end(), (position + 1) * scale) - max(block.start, position * scale)
+    cell.live_bytes += min(block.span.end(), (position + 1) * scale)
+      - max(block.span.start, position * scale)
   }
 }
 
 // `bytes_at` is worked out as the code does it, so this checks it against a count of each byte.
 pub proof fn bytes_at_counts_bytes(block: Block, position: Size, scale: BytesPerPixel) {
   claim bytes_at(block, position, scale)
-    == range_list(block.start, block.end()).count(byte => byte / scale == position)
+    == range_list(block.span.start, block.span.end()).count(byte => byte / scale == position)
 
-  bytes_between(block.start, block.end(), position, scale)
+  bytes_between(block.span.start, block.span.end(), position, scale)
 }
 
 proof fn bytes_between(from: Offset, to: Offset, position: Size, scale: BytesPerPixel) {

@@ -10,7 +10,7 @@ pub data Figures { top: Int, live: Int, padding: Int, free_runs: Int, largest_fr
 pub spec fn gap_below(blocks: [Block], at: Int) -> Int {
   require 0 <= at < blocks.size
 
-  blocks[at].start - if at == 0 { 0 } else { blocks[at - 1].end() }
+  blocks[at].span.start - if at == 0 { 0 } else { blocks[at - 1].span.end() }
 }
 
 spec fn gaps(blocks: [Block]) -> [Int] {
@@ -21,7 +21,7 @@ pub fn of(snapshot: Snapshot) -> Figures {
   spec blocks = snapshot.blocks
   claim result.top == snapshot.top()
   claim result.live == blocks.sum(block => block.asked)
-  claim result.padding == blocks.sum(block => block.size - block.asked)
+  claim result.padding == blocks.sum(block => block.span.size - block.asked)
   claim result.free_runs == gaps(blocks).count(gap => gap > 0)
   claim every gap in gaps(blocks) { gap <= result.largest_free_run }
   claim result.largest_free_run == 0 or gaps(blocks).has(result.largest_free_run)
@@ -32,17 +32,17 @@ pub fn of(snapshot: Snapshot) -> Figures {
 
   var live = 0, padding = 0, free_runs = 0, largest_free_run = 0, end: Offset = 0
   for at, block in snapshot.blocks {
-    invariant end == if at == 0 { 0 } else { blocks[at - 1].end() }
+    invariant end == if at == 0 { 0 } else { blocks[at - 1].span.end() }
     invariant free_runs == gaps(blocks)[..at].count(each => each > 0)
     invariant end == live + padding + gaps(blocks)[..at].sum() and end >= live
 
-    gap = block.start - end
+    gap = block.span.start - end
     prove gap == gaps(blocks)[at]
     if gap > 0 { free_runs += 1 }
     largest_free_run = max(largest_free_run, gap)
     live += block.asked
-    padding += block.size - block.asked
-    end = block.end()
+    padding += block.span.size - block.asked
+    end = block.span.end()
   }
 
   Figures { top: end, live, padding, free_runs, largest_free_run }

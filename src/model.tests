@@ -21,13 +21,13 @@ fn model_fit(used: [(Int, Int)], size: Int, is_best: Bool) -> Int {
 
 // Returns the new block's start, and its slab's if it has one.
 fn model_class_place(live: [Placed], size: Int) -> (Int, Int?) {
-  var slabs = live.filter_map(each => if each.block.size == size { each.slab } else { none })
+  var slabs = live.filter_map(each => if each.block.span.size == size { each.slab } else { none })
   slabs.sort()
   slabs.dedup()
   for slab in slabs {
     var is_taken = List.filled(16_384 / size, false)
     for each in live {
-      if each.slab == slab { is_taken[(each.block.start - slab) / size] = true }
+      if each.slab == slab { is_taken[(each.block.span.start - slab) / size] = true }
     }
 
     if is_taken.find(false) is some(slot) { return (slab + slot * size, slab) }
@@ -35,7 +35,7 @@ fn model_class_place(live: [Placed], size: Int) -> (Int, Int?) {
 
   used = live.map(each => {
     if each.slab is some(slab) { return (slab, slab + 16_384) }
-    (Int(each.block.start), each.block.start + each.block.size)
+    (Int(each.block.span.start), each.block.span.start + each.block.span.size)
   })
 
   start = model_fit(used, if size <= 4096 { 16_384 } else { size }, false)
@@ -59,6 +59,7 @@ pub fn model_place(placement: Placement, live: [Placed], asked: Int) -> (Int, In
   }
 
   size = if asked == 0 { 16 } else { (asked + 15) / 16 * 16 }
-  used = live.map(each => (Int(each.block.start), each.block.start + each.block.size))
+  used =
+    live.map(each => (Int(each.block.span.start), each.block.span.start + each.block.span.size))
   (model_fit(used, size, placement is :best_fit), size, none)
 }

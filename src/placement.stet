@@ -50,8 +50,8 @@ pub spec fn Allocator.has_room(self, request: u64) -> Bool {
 pub spec fn Allocator.has_room_without(self, block: Block, request: u64) -> Bool {
   asked = Offset.of(request) else return false
   match self {
-    :by_fit(_, _) => has_room(@taken().without(block.span()), @placement().block_size(asked))
-    :by_class(classes) => classes.has_room_without(block.span(), class_size(asked))
+    :by_fit(_, _) => has_room(@taken().without(block.span), @placement().block_size(asked))
+    :by_class(classes) => classes.has_room_without(block.span, class_size(asked))
   }
 }
 
@@ -100,12 +100,12 @@ pub fn Allocator.place(edit self, request: u64, born: Allocations, origin: Origi
   claim if result is none { identical(self, old self) }
   claim if result is some(block) {
     block.asked == request
-      and block.size == @placement().block_size(block.asked)
+      and block.span.size == @placement().block_size(block.asked)
       and block.born == born
       and block.origin == origin
-      and block.span().is_free((old self).taken())
-      and (old self).is_next(block.span())
-      and identical(@taken(), (old self).taken().with_key(block.span()))
+      and block.span.is_free((old self).taken())
+      and (old self).is_next(block.span)
+      and identical(@taken(), (old self).taken().with_key(block.span))
   }
 
   asked = try Offset.of(request)
@@ -114,31 +114,31 @@ pub fn Allocator.place(edit self, request: u64, born: Allocations, origin: Origi
     :by_class(classes) => classes.reserve(class_size(asked))
   }
 
-  Block { start: span.start, size: span.size, asked, born, origin }
+  Block { span, asked, born, origin }
 }
 
 pub fn Allocator.release(edit self, block: Block) {
-  proved require @taken().has(block.span())
+  proved require @taken().has(block.span)
   claim @placement() == (old self).placement()
-  claim identical(@taken(), (old self).taken().without(block.span()))
+  claim identical(@taken(), (old self).taken().without(block.span))
   claim every request: u64 {
     @has_room(request) == (old self).has_room_without(block, request)
   }
 
   match edit self {
-    :by_fit(space, _) => space.release(block.span())
-    :by_class(classes) => classes.release(block.span())
+    :by_fit(space, _) => space.release(block.span)
+    :by_class(classes) => classes.release(block.span)
   }
 }
 
 // Whether `place` would find room, if the block were released first.
 pub fn Allocator.can_place_without(self, block: Block, request: u64) -> Bool {
-  proved require @taken().has(block.span())
+  proved require @taken().has(block.span)
   claim result == @has_room_without(block, request)
 
   asked = Offset.of(request) else return false
   match self {
-    :by_fit(space, _) => space.can_reserve_without(block.span(), aligned_size(asked))
-    :by_class(classes) => classes.can_reserve_without(block.span(), class_size(asked))
+    :by_fit(space, _) => space.can_reserve_without(block.span, aligned_size(asked))
+    :by_class(classes) => classes.can_reserve_without(block.span, class_size(asked))
   }
 }

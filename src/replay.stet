@@ -33,7 +33,7 @@ pub type Replay {
   // The allocator holds the space of the live blocks, and no other.
   claim every span: Span {
     @allocator.taken().has(span)
-      == (@heap.at(span.start) is some(block) and block.size == span.size)
+      == (@heap.at(span.start) is some(block) and block.span.size == span.size)
   }
 
 pub fn Replay.new(placement: Placement) -> Replay {
@@ -53,7 +53,7 @@ pub spec fn Replay.block_of(self, address: Address) -> heap.Block? {
 // No live block has a byte in it.
 pub spec fn Replay.is_free(self, span: Span) -> Bool {
   every address: Address {
-    if @block_of(address) is some(block) { block.span().is_apart_from(span) }
+    if @block_of(address) is some(block) { block.span.is_apart_from(span) }
   }
 }
 
@@ -91,11 +91,11 @@ pub fn Replay.alloc(edit self, address: Address, size: u64, origin: Origin) {
   // The new block is on no live one, and has the size and the place that the placement gives it.
   claim if succeeds {
     @block_of(address) is some(block)
-      and (old self).is_free(block.span())
+      and (old self).is_free(block.span)
       and block.asked == size
       and block.origin == origin
-      and block.size == @allocator.placement().block_size(block.asked)
-      and (old @allocator).is_next(block.span())
+      and block.span.size == @allocator.placement().block_size(block.asked)
+      and (old @allocator).is_next(block.span)
   }
 
   claim @allocator.placement() == old @allocator.placement()
@@ -113,11 +113,11 @@ pub fn Replay.alloc(edit self, address: Address, size: u64, origin: Origin) {
   born = Allocations.of(@allocations + 1) else too_many_allocations()
   block = @allocator.place(size, born, origin) else fail Refusal.no_room(size)
   prove every start: Int {
-    if @heap.at(start) is some(live) { (old @allocator).taken().has(live.span()) }
+    if @heap.at(start) is some(live) { (old @allocator).taken().has(live.span) }
   }
 
   @heap.add(block)
-  @starts[address] = block.start
+  @starts[address] = block.span.start
   @allocations = born
 }
 
@@ -134,7 +134,7 @@ pub fn Replay.free(edit self, address: Address, line: Int) {
   claim @allocator.placement() == old @allocator.placement() and @allocations == old @allocations
 
   // It takes out its own block, and nobody else's.
-  claim if (old self).block_of(address) is some(block) { @heap.at(block.start) is none }
+  claim if (old self).block_of(address) is some(block) { @heap.at(block.span.start) is none }
   claim every other: Address {
     other == address or @block_of(other) == (old self).block_of(other)
   }

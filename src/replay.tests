@@ -69,7 +69,7 @@ test "with the address space all but full, a request gets whatever room there is
     replay.alloc(4, 16_352, anywhere)
   }
 
-  expect replay.snapshot().blocks.sum(block => block.size) == capacity
+  expect replay.snapshot().blocks.sum(block => block.span.size) == capacity
   expect replay.alloc(5, 0, anywhere) fails :no_room(0)
 }
 
@@ -169,7 +169,8 @@ fn Comparison.realloc(edit self, from: Address, to: Address, asked: Int) {
 }
 
 fn Comparison.expect_same_blocks(self) {
-  expect @replay.snapshot().blocks == @live.map(each => each.block).sorted_by(block => block.start)
+  expect @replay.snapshot().blocks
+    == @live.map(each => each.block).sorted_by(block => block.span.start)
 }
 
 // The runs are long and the sizes few, so that gaps are split and joined many times over.
@@ -225,7 +226,7 @@ test "each class fills its slabs, reuses their slots and gives them back as the 
   both.alloc(u64(both.born), 16_384)
   both.free(first_slab[0])
   both.alloc(u64(both.born), 16_384)
-  expect both.replay.snapshot().blocks[0].size == 16_384
+  expect both.replay.snapshot().blocks[0].span.size == 16_384
   both.alloc(u64(both.born), class)
   both.expect_same_blocks()
 }

@@ -1,7 +1,7 @@
 // Builds blocks and heaps by hand, for the tests that need no replay.
 import ./heap { Allocations, Block, Origin, SimulatedHeap, Snapshot }
 import ./sites { Site }
-import ./span { Offset }
+import ./span { Offset, Span }
 
 // For the tests that don't care where a block came from.
 pub const anywhere = Origin { site: 0, line: 1 }
@@ -15,7 +15,7 @@ pub fn block_at(
   site: Site = anywhere.site,
   line: Int = anywhere.line,
 ) -> Block {
-  Block { start, size, asked: asked else size, born, origin: Origin { site, line } }
+  Block { span: Span { start, size }, asked: asked else size, born, origin: Origin { site, line } }
 }
 
 // The blocks may come in any order.

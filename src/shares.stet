@@ -47,8 +47,11 @@ pub spec fn Share.has_totals_of(self, blocks: [Block], left_over: Set<Site>, cou
   done = blocks[..count]
   @blocks == done.count(block => @owner.has(block, left_over))
     and @live == done.sum(block => if @owner.has(block, left_over) { block.asked } else { 0 })
-    and @padding
-      == done.sum(block => if @owner.has(block, left_over) { block.size - block.asked } else { 0 })
+    and @padding == done.sum(block => if @owner.has(block, left_over) {
+      block.span.size - block.asked
+    } else {
+      0
+    })
     and @pins == @owner.pins(blocks, left_over, count)
 }
 
@@ -92,7 +95,7 @@ pub fn of(snapshot: Snapshot, left_over: Set<Site>) -> List<Share> {
 
   var shares = Map<Owner, Share>(), end: Offset = 0
   for at, block in snapshot.blocks {
-    invariant end == if at == 0 { 0 } else { blocks[at - 1].end() }
+    invariant end == if at == 0 { 0 } else { blocks[at - 1].span.end() }
     invariant shares.values().sum(share => share.pins + share.live + share.padding) == end
     invariant shares.values().sum(share => share.blocks) == at
     invariant every each in blocks[..at] { shares.has(owner_of(each, left_over)) }
@@ -106,18 +109,18 @@ pub fn of(snapshot: Snapshot, left_over: Set<Site>) -> List<Share> {
     invariant every _, each in shares { each.has_worst_of(blocks, left_over, at) }
 
     owner = owner_of(block, left_over)
-    run = block.start - end
+    run = block.span.start - end
     edit share = shares.get_or_insert(owner, Share { owner, worst_line: block.origin.line })
     share.pins += run
     share.live += block.asked
-    share.padding += block.size - block.asked
+    share.padding += block.span.size - block.asked
     share.blocks += 1
     if run > share.longest_run {
       share.longest_run = run
       share.worst_line = block.origin.line
     }
 
-    end = block.end()
+    end = block.span.end()
   }
 
   prove every block in blocks {
@@ -137,7 +140,7 @@ pub fn of(snapshot: Snapshot, left_over: Set<Site>) -> List<Share> {
 // The claims spell out the size of a page as README.md gives it, so that they check `page_size`
 // too.
 spec fn touches(block: Block, page: Int) -> Bool {
-  block.start < (page + 1) * 4096 and page * 4096 < block.end()
+  block.span.start < (page + 1) * 4096 and page * 4096 < block.span.end()
 }
 
 spec fn Owner.owns(self, page: Int, blocks: [Block], left_over: Set<Site>) -> Bool {
@@ -166,7 +169,7 @@ pub fn own_pages(snapshot: Snapshot, left_over: Set<Site>) -> Map<Owner, Int> {
   // The blocks so far reach into this many pages, and only the last of those can get another owner.
   var pages = 0, last_pages_owner: Owner? = none
   for at, block in snapshot.blocks {
-    invariant pages == if at == 0 { 0 } else { blocks[at - 1].end().ceil_div(4096) }
+    invariant pages == if at == 0 { 0 } else { blocks[at - 1].span.end().ceil_div(4096) }
     invariant every each in blocks[..at] { bytes.has(owner_of(each, left_over)) }
     invariant every each: Owner {
       (last_pages_owner == each) == each.owns(pages - 1, blocks[..at], left_over)
@@ -177,7 +180,7 @@ pub fn own_pages(snapshot: Snapshot, left_over: Set<Site>) -> Map<Owner, Int> {
     }
 
     owner = owner_of(block, left_over)
-    (first, end) = (block.start / page_size, block.end().ceil_div(page_size))
+    (first, end) = (block.span.start / page_size, block.span.end().ceil_div(page_size))
     prove every each: Owner {
       each.own_count(end, blocks[..at + 1], left_over)
         == each.own_count(pages, blocks[..at], left_over)

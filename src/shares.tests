@@ -65,8 +65,9 @@ test "own pages are those found a page at a time" (
   left_over = Set.of(merged.map(site => Site(site)))
   var expected = Map.of(snapshot.blocks, block => (owner_of(block, left_over), 0))
   for page in 0..=end / 4096 {
-    touching =
-      snapshot.blocks.filter(block => block.start < (page + 1) * 4096 and block.end() > page * 4096)
+    touching = snapshot.blocks.filter(
+      block => block.span.start < (page + 1) * 4096 and block.span.end() > page * 4096
+    )
     owners = Set.of(touching.map(block => owner_of(block, left_over))).keys()
     if owners is [only] { expected[only] += 4096 }
   }

@@ -12,12 +12,12 @@ pub data Seen { label: Text, ages: List<Int?>, sites: List<Int?>, blocks: List<B
 
 pub fn seen_now(label: Str, live: [Placed], allocations: Int) -> Seen {
   var ages = List<Int?>(), sites = List<Int?>()
-  blocks = live.map(each => each.block).sorted_by(block => block.start)
+  blocks = live.map(each => each.block).sorted_by(block => block.span.start)
   for block in blocks {
-    ages.grow_to(block.start, none)
-    ages.grow_by(block.size, allocations - block.born)
-    sites.grow_to(block.start, none)
-    sites.grow_by(block.size, Int(block.origin.site))
+    ages.grow_to(block.span.start, none)
+    ages.grow_by(block.span.size, allocations - block.born)
+    sites.grow_to(block.span.start, none)
+    sites.grow_by(block.span.size, Int(block.origin.site))
   }
 
   Seen { label, ages, sites, blocks, live: live.sum(each => each.block.asked) }
@@ -31,7 +31,7 @@ pub fn Seen.row(self, number: Int) -> Text {
 
 fn Seen.free_bytes_below(self, block: Block) -> Int {
   var count = 0
-  while count < block.start and @sites[block.start - count - 1] is none { count += 1 }
+  while count < block.span.start and @sites[block.span.start - count - 1] is none { count += 1 }
   count
 }
 
@@ -45,7 +45,7 @@ fn Seen.share(self, sites: [Int]) -> [Int; 6] {
   })
 
   live = blocks.sum(block => block.asked)
-  padding = blocks.sum(block => block.size) - live
+  padding = blocks.sum(block => block.span.size) - live
   [runs.sum(), 4096 * own_pages, live, padding, blocks.size, blocks[worst].origin.line]
 }
 

@@ -15,12 +15,15 @@ proof fn one_more_block(
   left_over: Set<Site>,
   pages: Int,
 ) {
-  require every each in below { each.end() <= block.start and each.end() <= pages * 4096 }
-  require 0 <= pages <= block.start / 4096 + 1
+  require every each in below {
+    each.span.end() <= block.span.start and each.span.end() <= pages * 4096
+  }
+
+  require 0 <= pages <= block.span.start / 4096 + 1
   require pages == 0 or any each in below { touches(each, pages - 1) }
 
-  spec first = block.start / 4096
-  spec end = block.end().ceil_div(4096)
+  spec first = block.span.start / 4096
+  spec end = block.span.end().ceil_div(4096)
   spec all = below + [block]
   claim owner.own_count(end, all, left_over)
     == owner.own_count(pages, below, left_over)
