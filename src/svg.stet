@@ -4,15 +4,41 @@ import markup
 import printf
 import ./figures { Figures }
 import ./hilbert
-import ./palette { Shade, full, max_age_step }
+import ./palette { Fill, Shade, full, max_age_step }
 import ./picture { Picture }
 import ./scale { Scale }
 
+// Only numbers can be interpolated into a `style`, so the page's spells this one out again.
+const background_color = "#0e1017"
+const text_color = "#9aa3b8"
+const bright_text_color = "#eef1f8"
+const border_color = "#343a4f"
+const curve_color = "#56608a"
+
+const text_size = 17
+
 // Every side that a picture can have divides this, or is a multiple of it.
 const map_size = 1024
+
+// The titles are above the map, and a marked site's name is in the margin below it. A text is
+// placed by its baseline.
+const margin = 32
+const title_y = 38
+const subtitle_y = title_y + 27
+const map_y = subtitle_y + 15
+const footer_y = map_y + map_size + 22
+const page_height = map_y + map_size + margin
+
+// The panel is to the right of the map. It has the figures, then the legend, and then the key.
+const panel_x = margin + map_size + 40
 const panel_width = 320
-const page_width = 1448
-const page_height = 1136
+const page_width = panel_x + panel_width + margin
+
+const figure_count = 5
+const figure_height = 72
+const figures_y = map_y + 16
+const legend_y = figures_y + figure_count * figure_height + 24
+const key_y = legend_y + 250
 
 // The width of a letter in the usual monospace fonts, as a share of the font's size.
 const monospace_width = 0.61
@@ -29,14 +55,14 @@ pub fn encode(
   zoom = max(picture.rows.size / map_size, 1)
   footer: Html = if marked is some(name) { marked_site(name) } else { "" }
   page: Html = """
-    <svg xmlns="http://www.w3.org/2000/svg" width="{zoom * page_width}" height="{zoom * page_height}" viewBox="0 0 {page_width} {page_height}" style="background: #0e1017" font-family="sans-serif" font-size="17" fill="#9aa3b8">
-    <rect width="{page_width}" height="{page_height}" fill="#0e1017"/>
-    <text x="32" y="38" font-size="26" fill="#eef1f8">{title}</text>
-    <text x="32" y="65">{subtitle}</text>
-    <g transform="translate(32 80)">{map(picture)}</g>
-    <g transform="translate(1096 96)">{figure_list(found)}</g>
-    <g transform="translate(1096 480)">{legend(scale, is_marked: marked is not none)}</g>
-    <g transform="translate(1096 730)">{address_key(scale)}</g>{footer}
+    <svg xmlns="http://www.w3.org/2000/svg" width="{zoom * page_width}" height="{zoom * page_height}" viewBox="0 0 {page_width} {page_height}" style="background: #0e1017" font-family="sans-serif" font-size="{text_size}" fill="{text_color}">
+    <rect width="{page_width}" height="{page_height}" fill="{background_color}"/>
+    <text x="{margin}" y="{title_y}" font-size="26" fill="{bright_text_color}">{title}</text>
+    <text x="{margin}" y="{subtitle_y}">{subtitle}</text>
+    <g transform="translate({margin} {map_y})">{map(picture)}</g>
+    <g transform="translate({panel_x} {figures_y})">{figure_list(found)}</g>
+    <g transform="translate({panel_x} {legend_y})">{legend(scale, is_marked: marked is not none)}</g>
+    <g transform="translate({panel_x} {key_y})">{address_key(scale)}</g>{footer}
     </svg>
 
     """
@@ -80,12 +106,12 @@ fn map(picture: Picture) -> Html {
   """
     <svg width="{map_size}" height="{map_size}" viewBox="0 0 {side} {side}" shape-rendering="crispEdges">
     {paths}</svg>
-    <rect x="-1" y="-1" width="{map_size + 2}" height="{map_size + 2}" fill="none" stroke="#343a4f"/>
+    <rect x="-1" y="-1" width="{map_size + 2}" height="{map_size + 2}" fill="none" stroke="{border_color}"/>
     """
 }
 
 fn figure_list(found: Figures) -> Html {
-  rows: List<(Text, Text)> = [
+  rows: [(Text, Text); figure_count] = [
     ("Top of the heap", size_text(found.top)),
     ("Live total", size_text(found.live)),
     ("Top above live", size_text(found.above_live())),
@@ -94,8 +120,9 @@ fn figure_list(found: Figures) -> Html {
   ]
   var items = List<Html>()
   for at, (name, value) in rows {
+    y = figure_height * at
     items.push("""
-      <text y="{72 * at}">{name}</text><text y="{72 * at + 32}" font-size="28" fill="#eef1f8">{value}</text>
+      <text y="{y}">{name}</text><text y="{y + 32}" font-size="28" fill="{bright_text_color}">{value}</text>
       """)
   }
 
@@ -105,47 +132,71 @@ fn figure_list(found: Figures) -> Html {
 // A line below the map. A demangled C++ name can be very long, so it shrinks to fit the page.
 fn marked_site(name: Str) -> Html {
   text = "Marked site: {name}"
-  font_size = min(17.0, F64(page_width - 64) / (monospace_width * F64(text.char_count())))
-  "<text x='32' y='1126' font-family='monospace' font-size='{font_size.to_fixed(2)}' fill='#eef1f8' xml:space='preserve'>{text}</text>"
+  fitting_size = F64(page_width - 2 * margin) / (monospace_width * F64(text.char_count()))
+  font_size = min(F64(text_size), fitting_size)
+  "<text x='{margin}' y='{footer_y}' font-family='monospace' font-size='{font_size.to_fixed(2)}' fill='{bright_text_color}' xml:space='preserve'>{text}</text>"
 }
 
-// A row of the ramp for each fill, from a full pixel down. A marked site's pixels are all full.
+// The legend's rows, measured from its title.
+const ramp_y = 14
+const ramp_height = 48
+const ages_y = ramp_y + ramp_height + 22
+const note_y = ages_y + 18
+const swatch_size = 24
+const dark_shades_y = note_y + swatch_size + 14
+
+// A marked site's pixels are all full, so its legend has the gray in place of the dimmer colors.
 fn legend(scale: Scale, is_marked: Bool) -> Html {
-  least_fill = if is_marked { full } else { 0 }
-  (width, height) = (panel_width / (max_age_step + 1), 48 / (full - least_fill + 1))
-  var swatches = List<Html>()
-  for fill in least_fill..=full {
-    for age in 0..=max_age_step {
-      swatches.push("""
-        <rect x="{age * width}" y="{14 + height * (full - fill)}" width="{width}" height="{height}" fill="{color(:live(age, fill))}"/>
-        """)
-    }
-  }
-
-  title = if is_marked {
-    "Age of marked blocks, in allocations"
+  (title, least_fill, note): (Str, Fill, Html) = if is_marked {
+    gray = swatch(:other_site, "Gray: only other sites' blocks", 0, note_y)
+    ("Age of marked blocks, in allocations", full, gray)
   } else {
-    "Age, counted in allocations"
-  }
-
-  note: Html = if is_marked {
-    """
-      <rect y="102" width="24" height="24" fill="{color(:other_site)}" stroke="#343a4f"/><text x="36" y="120">Gray: only other sites' blocks</text>
-      """
-  } else {
-    `<text y="116">A dimmer pixel is partly free.</text>`
+    dimmer: Html = "<text y=\"{note_y + 14}\">A dimmer pixel is partly free.</text>"
+    ("Age, counted in allocations", 0, dimmer)
   }
 
   // The ramp goes by the square root of age, so its middle is a quarter of the greatest.
   """
     <text>{title}</text>
-    <g shape-rendering="crispEdges">{swatches}</g>
-    <text y="84">0</text>
-    <text x="{panel_width / 2}" y="84" text-anchor="middle">{(scale.max_age / 4).with_commas()}</text>
-    <text x="{panel_width}" y="84" text-anchor="end">{scale.max_age.with_commas()}</text>
+    <g shape-rendering="crispEdges">{ramp(least_fill)}</g>
+    <text y="{ages_y}">0</text>
+    <text x="{panel_width / 2}" y="{ages_y}" text-anchor="middle">{(scale.max_age / 4).with_commas()}</text>
+    <text x="{panel_width}" y="{ages_y}" text-anchor="end">{scale.max_age.with_commas()}</text>
     {note}
-    <rect y="140" width="24" height="24" fill="{color(:gap)}" stroke="#343a4f"/><text x="36" y="158">Free</text>
-    <rect x="120" y="140" width="24" height="24" fill="{color(:above_top)}" stroke="#343a4f"/><text x="156" y="158">Above the top</text>
+    {swatch(:gap, "Free", 0, dark_shades_y)}
+    {swatch(:above_top, "Above the top", 120, dark_shades_y)}
+    """
+}
+
+// Every age's color, with a row for each fill from a full pixel down.
+fn ramp(least_fill: Fill) -> List<Html> {
+  (width, height) = (panel_width / (max_age_step + 1), ramp_height / (full - least_fill + 1))
+  var cells = List<Html>()
+  for fill in least_fill..=full {
+    for age in 0..=max_age_step {
+      cells.push("""
+        <rect x="{age * width}" y="{ramp_y + height * (full - fill)}" width="{width}" height="{height}" fill="{color(:live(age, fill))}"/>
+        """)
+    }
+  }
+
+  cells
+}
+
+// A square of one shade, with a caption to its right. An x of 0 is SVG's default, and is left out.
+fn swatch(shade: Shade, caption: Html, x: Int, y: Int) -> Html {
+  square: Html = if x == 0 {
+    """
+      <rect y="{y}" width="{swatch_size}" height="{swatch_size}" fill="{color(shade)}" stroke="{border_color}"/>
+      """
+  } else {
+    """
+      <rect x="{x}" y="{y}" width="{swatch_size}" height="{swatch_size}" fill="{color(shade)}" stroke="{border_color}"/>
+      """
+  }
+
+  """
+    {square}<text x="{x + swatch_size + 12}" y="{y + 18}">{caption}</text>
     """
 }
 
@@ -166,7 +217,7 @@ fn address_key(scale: Scale) -> Html {
       (anchor, shift) = if x < panel_width * 3 / 4 { ("start", -6) } else { ("end", 6) }
       labels.push("""
         <circle cx="{x}" cy="{y}" r="5"/>
-        <text x="{x + shift}" y="{y + 25}" text-anchor="{anchor}" stroke="#0e1017" stroke-width="6" paint-order="stroke">{size_text(address)}</text>
+        <text x="{x + shift}" y="{y + 25}" text-anchor="{anchor}" stroke="{background_color}" stroke-width="6" paint-order="stroke">{size_text(address)}</text>
         """)
     }
   }
@@ -174,9 +225,9 @@ fn address_key(scale: Scale) -> Html {
   """
     <text>How addresses run</text>
     <g transform="translate(0 20)">
-    <rect width="{panel_width}" height="{panel_width}" fill="none" stroke="#343a4f"/>
-    <polyline points="{points.join(" ")}" fill="none" stroke="#56608a" stroke-width="3" stroke-linejoin="round"/>
-    <g font-size="15" fill="#eef1f8">{labels}</g>
+    <rect width="{panel_width}" height="{panel_width}" fill="none" stroke="{border_color}"/>
+    <polyline points="{points.join(" ")}" fill="none" stroke="{curve_color}" stroke-width="3" stroke-linejoin="round"/>
+    <g font-size="15" fill="{bright_text_color}">{labels}</g>
     </g>
     """
 }

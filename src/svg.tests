@@ -41,6 +41,10 @@ test "every pixel is drawn once, in its own color" (seed: u64) {
 
 expect color(:gap) == "#1b1e2b"
 
+test "whatever shows around the page has the page's own background" {
+  expect svg_attribute(empty_page(0), 0, "style") == "background: {background_color}"
+}
+
 // The words that a reader sees, in order.
 fn words_of(page: Str) -> Text {
   page.split('<').map(tag => (tag.cut('>').1 else "").trim()).filter(text => text != "").join("|")
