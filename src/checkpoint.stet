@@ -12,7 +12,8 @@ pub type Playback { pub readonly replay: Replay, pub readonly checkpoints: Int =
 pub fn Playback.new(placement: Placement) -> Playback { Playback { replay: Replay.new(placement) } }
 
 // Carries out the step, and returns the checkpoint that it takes, if any. Fails if it's refused.
-pub fn Playback.advance(edit self, step: Step) -> Checkpoint? {
+// It's inline because it runs twice for each line of a trace, and a call adds 1% to a run's work.
+pub inline fn Playback.advance(edit self, step: Step) -> Checkpoint? {
   due = label_due(step.event, @replay.is_at_checkpoint)
   @replay.apply(step)
   label = try due
