@@ -20,10 +20,10 @@ None.
    pins, live and padding add up to exactly the top.
 7. Wherever a good trace is cut, each checkpoint whose line is whole is still shown, with the same
    figures, unless a scale that was asked for would crop the heap as the cut leaves it.
-8. How a recording is written changes neither the table nor an unmarked picture. That goes for naming
-   its sites, for writing a good recording's reallocs as frees and allocs, and for lines that are
-   skipped. Those change no marked picture either, and no figure of `--sites` but a `worst line`,
-   which is a line's number.
+8. How a recording is written changes neither the table nor an unmarked picture. That goes for
+   naming its sites, for writing a good recording's reallocs as frees and allocs, and for lines that
+   are skipped. Those change no marked picture either, and no figure of `--sites` but a
+   `worst line`, which is a line's number.
 
 ## Other rules
 ### The trace
@@ -32,18 +32,16 @@ None.
 - A refused realloc gets one message. If its free and its alloc are both bad, it's the free's, with
   the ending that no block is made.
 - The lines after the last checkpoint bring about `end of trace` even if they undo each other, or
-  that checkpoint has the same label. Whether there's room depends on the placement, so one placement
-  can have that row where another doesn't.
-- A line that ends in a line feed and can't be parsed stops the run before anything is printed or
-  saved.
+  that checkpoint has the same label. Whether there's room depends on the placement, so one
+  placement can have that row where another doesn't.
 - The message about a last line with no line feed comes first, before the table and any refused
   line, so it's given even if the run then fails.
 - If a last line with no line feed is cut inside its site, what's left of the name is its site. A
   failed realloc whose size is cut down to `0` reads as a free.
 
 ### The heap
-- The address space is 2^60 bytes. Blocks start and end on multiples of 16 bytes, and have no header.
-  A request for 0 bytes takes 16.
+- The address space is 2^60 bytes. Blocks start and end on multiples of 16 bytes, and have no
+  header. A request for 0 bytes takes 16.
 - If several gaps are the smallest that's large enough, best fit takes the lowest. With first fit or
   best fit, a block takes its gap's low end, and if no gap fits, the top rises.
 - Size classes go up by 16 to 128 bytes, and then by four steps to each doubling, up to 4 KiB. A
@@ -60,7 +58,8 @@ None.
 - A page that the top of the heap cuts through counts whole in `own pages`.
 
 ### The pictures
-- A block's age is the number of allocations since its own, and color goes by the square root of that.
+- A block's age is the number of allocations since its own, and color goes by the square root of
+  that.
 - A pixel that's only partly live is dimmer, by thirds, unless a site is marked. The space above the
   top is darker than a gap.
 - With no options for the scale, the map is the smallest that holds the heap at 16 bytes per pixel,
