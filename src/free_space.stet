@@ -117,6 +117,7 @@ pub fn FreeSpace.can_reserve_without(self, span: Span, size: Offset) -> Bool {
   proved require @taken.has(span)
   claim result == has_room(@taken.without(span), size)
 
+  // The stored gaps are the real ones, so the two beside the span are all that it would join.
   proof gaps_are_known(self)
   if @can_reserve(size) { return true }
 
